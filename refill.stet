@@ -1,0 +1,1 @@
+// Times runners' loops, so that each two-bin slot is restocked before its second bin empties.
