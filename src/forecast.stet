@@ -1,0 +1,120 @@
+// Works out, from what has happened at a slot, how fast it's being used and when it will be empty.
+
+// A number of parts in a bin or a pick.
+pub type Parts = u32 where it >= 1
+
+// How far back from now a pick still counts toward the rate of use.
+pub type Window = Duration where it > 0s
+
+// How long a piece of a runner's work takes.
+pub type WorkTime = Duration where it >= 0s
+
+// The latest Moment, in microseconds since 1970.
+pub const end_of_calendar = 1 << 59
+
+// A place in the supermarket that holds one part in two bins.
+pub data Slot {
+  // The name that the logs and the routes use for it.
+  id: Text,
+  // How many parts a full bin holds.
+  bin_size: Parts,
+  // How long a runner takes to unload a bin here.
+  unloading: WorkTime,
+}
+
+pub data Event { at: Moment, change: Change }
+pub type Change = pick(Parts) | empty | refill
+
+// What a slot holds.
+pub type Stock =
+  // The first bin still has parts.
+  | two_bins
+  // The first bin is empty, and the second has this many parts left.
+  | second_bin(Parts)
+  // Both bins have been empty since this time.
+  | ran_out(Moment)
+
+// A rate of use, as an exact fraction: so many parts per so much time.
+pub data Rate { parts: Size, per: Window }
+
+// Where a slot stands now.
+pub data Forecast {
+  slot: Slot,
+  stock: Stock,
+  rate: Rate,
+  // When the second bin is projected to be empty, or when it ran out. There's no such time while
+  // the first bin has parts, or while nothing is being picked.
+  empty_at: Moment?,
+}
+
+// The events may be in any order. Those at the same time are applied in the order given.
+pub fn Forecast.new(slot: Slot, events: [Event], now: Moment, window: Window) -> Forecast {
+  claim result.slot == slot
+  claim result.empty_at == result.stock.empty_at(result.rate, now)
+
+  var so_far = events.filter(event => event.at <= now)
+  so_far.sort_by_int(event => event.at.micros())
+
+  var stock = Stock.two_bins
+  for event in so_far { stock = stock.after(event, slot.bin_size) }
+
+  rate = recent_rate(so_far, now, window)
+  Forecast { slot, stock, rate, empty_at: stock.empty_at(rate, now) }
+}
+
+pub fn Forecast.needs_bin(self) -> Bool { @stock is not :two_bins }
+
+fn Stock.after(self, event: Event, bin_size: Parts) -> Stock {
+  match (self, event.change) {
+    (:two_bins, :empty) => :second_bin(bin_size)
+    (:two_bins, :pick(_) | :refill) => :two_bins
+    (:second_bin(left), :pick(parts)) if parts < left => :second_bin(left - parts)
+    (:second_bin(_), :pick(_) | :empty) => :ran_out(event.at)
+    (:second_bin(_), :refill) => :two_bins
+    (:ran_out(_), :pick(_) | :empty) => self
+    // One bin came and both were empty, so the slot is still a bin short.
+    (:ran_out(_), :refill) => :second_bin(bin_size)
+  }
+}
+
+fn recent_rate(events: [Event], now: Moment, window: Window) -> Rate {
+  var parts = 0
+  for event in events {
+    if event.change is :pick(picked) and now - event.at < window { parts += picked }
+  }
+
+  Rate { parts, per: window }
+}
+
+// Rounds down to a microsecond. A time beyond the end of the calendar counts as never.
+fn Stock.empty_at(self, rate: Rate, now: Moment) -> Moment? {
+  // It's the last microsecond by which no more than what's left has been used.
+  claim if self is :second_bin(left) {
+    match result {
+      some(at) => {
+        lasts = at.micros() - now.micros()
+        lasts * rate.parts <= left * rate.per.micros() < (lasts + 1) * rate.parts
+      }
+      none => (end_of_calendar - now.micros() + 1) * rate.parts <= left * rate.per.micros()
+    }
+  }
+
+  match self {
+    :two_bins => none
+    :ran_out(at) => at
+    :second_bin(_) if rate.parts == 0 => none
+    :second_bin(left) => {
+      lasts = i128(left) * rate.per.micros() / rate.parts
+      Moment.checked_from_micros(try Int.of(now.micros() + lasts))
+    }
+  }
+}
+
+// A slot's projected empty time never moves later, or to never, when its rate of use rises.
+pub proof fn faster_use_never_lasts_longer(stock: Stock, slow: Rate, fast: Rate, now: Moment) {
+  require slow.parts * fast.per.micros() <= fast.parts * slow.per.micros()
+
+  claim if stock.empty_at(slow, now) is some(before) {
+    stock.empty_at(fast, now) is some(after) and after <= before
+  }
+}

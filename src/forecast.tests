@@ -1,0 +1,67 @@
+const bolts = Slot { id: "bolts", bin_size: 100, unloading: 30s }
+
+fn minute(n: Int) -> Moment { Moment.epoch() + 1m * n }
+
+// The forecast at minute 60, with a window of 30 minutes.
+fn forecast_of(events: [(Int, Change)]) -> Forecast {
+  Forecast(bolts, events.map(((at, change)) => Event { at: minute(at), change }), minute(60), 30m)
+}
+
+test "a slot with no card needs nothing, however much is picked" {
+  forecast = forecast_of([(40, :pick(500))])
+  expect not forecast.needs_bin()
+  expect forecast.empty_at is none
+}
+
+test "picks after the card come from the second bin, and all recent picks set the rate" {
+  forecast = forecast_of([(35, :pick(40)), (40, :empty), (50, :pick(20))])
+  expect forecast.stock == :second_bin(80)
+  expect forecast.rate == Rate { parts: 60, per: 30m }
+  expect forecast.empty_at == minute(100)
+}
+
+test "the window leaves out its start and includes now" {
+  forecast = forecast_of([(30, :pick(1)), (31, :pick(2)), (60, :pick(4)), (61, :pick(8))])
+  expect forecast.rate.parts == 6
+}
+
+test "events are applied by their time, and those after now are left out" {
+  expect forecast_of([(50, :refill), (40, :empty)]).stock == :two_bins
+  expect forecast_of([(40, :empty), (61, :refill)]).stock == :second_bin(100)
+}
+
+test "events at the same time are applied in the order given" {
+  expect forecast_of([(40, :pick(10)), (40, :empty)]).stock == :second_bin(100)
+  expect forecast_of([(40, :empty), (40, :pick(10))]).stock == :second_bin(90)
+}
+
+test "an idle slot needs its bin, but has no empty time" {
+  forecast = forecast_of([(10, :empty), (20, :pick(99))])
+  expect forecast.needs_bin()
+  expect forecast.empty_at is none
+}
+
+test "a slot runs out at its last part or its second card" {
+  last = each(Change.pick(100), Change.pick(101), Change.empty)
+  forecast = forecast_of([(10, :empty), (20, last), (25, :pick(1)), (26, :empty)])
+  expect forecast.stock == :ran_out(minute(20))
+  expect forecast.empty_at == minute(20)
+}
+
+test "a slot that ran out needs two refills" {
+  expect forecast_of([(10, :empty), (20, :empty), (30, :refill)]).stock == :second_bin(100)
+  expect forecast_of([(10, :empty), (20, :empty), (30, :refill), (31, :refill)]).stock == :two_bins
+}
+
+test "the empty time rounds down, and is never if it's beyond the calendar" {
+  now = minute(0)
+  expect Stock.second_bin(2).empty_at(Rate { parts: 3, per: 1s }, now) == now + 666_666us
+  expect Stock.second_bin(4_000_000_000).empty_at(Rate { parts: 1, per: 24h }, now) is none
+}
+
+test "one more pick never makes a slot last longer" (steps: [(u8, Change)], at: u8, parts: Parts) {
+  events = steps.map(((time, change)) => (Int(time % 64), change))
+  before = forecast_of(events).empty_at else return
+  expect forecast_of(events + [(Int(at % 64), :pick(parts))]).empty_at is some(after)
+    and after <= before
+}
