@@ -1,6 +1,6 @@
 // Works out, from what has happened at a slot, how fast it's being used and when it will be empty.
 
-// A number of parts in a bin or a pick.
+// How many parts are in a bin that isn't empty.
 pub type Parts = u32 where it >= 1
 
 // How far back from now a pick still counts toward the rate of use.
@@ -23,7 +23,7 @@ pub data Slot {
 }
 
 pub data Event { at: Moment, change: Change }
-pub type Change = pick(Parts) | empty | refill
+pub type Change = pick(u32) | empty | refill
 
 // What a slot holds.
 pub type Stock =

@@ -1,0 +1,106 @@
+// Reads a folder of line event logs, which are CSV files that the line may still be writing.
+
+import csv
+import io
+import time
+import ./forecast { Change, Event }
+
+// Why the logs couldn't be read.
+pub type LogProblem =
+  // The folder, or a log in it, couldn't be opened or read.
+  | unreadable(path: Text, reason: Text)
+  // The folder has no .csv file, so it's probably the wrong one.
+  | no_logs
+  // A line of a log isn't an event.
+  | bad_line(file: Text, line: Int, reason: Text)
+
+LogProblem is Shown {
+  fn text(self) -> Text {
+    match self {
+      :unreadable(path, reason) => "can't read {path}: {reason}"
+      :no_logs => "the folder has no .csv logs"
+      :bad_line(file, line, reason) => "{file}, line {line}: {reason}"
+    }
+  }
+}
+
+pub data Logs {
+  // Each slot's events, in the order of their files' names and then of their lines.
+  events: Map<Text, List<Event>> = Map(),
+  // The files whose last line was left out, because it was only partly written.
+  unfinished: List<Text> = [],
+}
+
+type Kind = pick | empty | refill
+
+data Row { time: Text, slot: Text, quantity: u32?, event: Kind }
+Row is csv.Csv
+
+pub fn read_folder(folder: Path) -> Logs fails LogProblem {
+  var logs = Logs {}
+  {
+    names = io.list_names(folder).filter(is_log)
+    if names.is_empty() { fail LogProblem.no_logs }
+    for name in names { logs.add_file(name, io.read("{folder}/{name}")) }
+  } catch io.Error(e) {
+    fail LogProblem.unreadable(e.path, "{e.reason}")
+  }
+
+  logs
+}
+
+// A hidden file is usually an editor's or a copying tool's draft of a log that's also there.
+fn is_log(name: Str) -> Bool {
+  name.lower_ascii().ends_with(".csv") and not name.starts_with(".")
+}
+
+fn Logs.add_file(edit self, name: Str, contents: [u8]) fails LogProblem {
+  entries = parse(name, contents) catch problem {
+    // A last line with no line ending may be in the middle of being written.
+    finished = if contents.find_last('\n') is some(at) { at + 1 } else { 0 }
+    if finished == contents.size { fail problem }
+    @unfinished.push(name)
+    parse(name, contents[..finished])
+  }
+
+  for (slot, event) in entries { @events.get_or_insert(slot, []).push(event) }
+}
+
+fn parse(file: Str, contents: [u8]) -> List<(Text, Event)> fails LogProblem {
+  text = contents.utf8() else {
+    line = contents.split('\n').list().find_where(bytes => bytes.utf8() is none)
+      else panic("text whose lines are all UTF-8 is UTF-8")
+    fail LogProblem.bad_line(file, line + 1, "it isn't UTF-8")
+  }
+
+  var entries = List<(Text, Event)>()
+  {
+    var reader = csv.named_reader(text, ',')
+    while reader.next() {
+      row = reader.decode<Row>(csv.RecordOptions { trim_cells: true })
+      entries.push((row.slot, row.to_event(file, reader.line)))
+    }
+  } catch failure {
+    fail match failure {
+      csv.ParseError(e) => LogProblem.bad_line(file, e.line, e.kind.message().text())
+      csv.RecordError(e) => LogProblem.bad_line(file, e.line, "{e.column}: {e.message}")
+      LogProblem(problem) => problem
+    }
+  }
+
+  entries
+}
+
+fn Row.to_event(self, file: Str, line: Int) -> Event fails LogProblem {
+  at = time.parse(@time)
+    else fail LogProblem.bad_line(file, line, "the time isn't like 2027-01-07T08:00:00Z")
+  if @slot.is_empty() { fail LogProblem.bad_line(file, line, "the slot is blank") }
+
+  change: Change = match @event {
+    :pick => :pick(@quantity else fail LogProblem.bad_line(file, line, "a pick needs a quantity"))
+    :empty => :empty
+    :refill => :refill
+  }
+
+  Event { at, change }
+}

@@ -1,0 +1,89 @@
+import system { FakeDisk }
+
+with Fs, Disk, FileInfo, FileControl = FakeDisk.new()
+
+const header = "time,slot,quantity,event\n"
+
+fn event(second: Int, change: Change) -> Event { Event { at: Moment.from_seconds(second), change } }
+
+fn read_one(contents: [u8]) -> Logs {
+  Fs.write_file("logs/line.csv", contents)
+  read_folder("logs")
+}
+
+test "each slot's events are gathered from every log, by file name and then by line" {
+  Fs.write_file("logs/b.CSV", header + "1970-01-01T00:00:01Z,A1,,refill\n")
+  Fs.write_file(
+    "logs/a.csv",
+    header + "1970-01-01T00:00:03Z,A1,4,pick\n" + "1970-01-01T00:00:02Z,B2,,empty\n",
+  )
+  Fs.write_file("logs/.a.csv", "a draft\nof a log\n")
+  Fs.write_file("logs/notes.txt", "not\na log\n")
+
+  logs = read_folder("logs")
+  expect logs.events
+    == Map.of_pairs([("A1", [event(3, :pick(4)), event(1, :refill)]), ("B2", [event(2, :empty)])])
+  expect logs.unfinished.is_empty()
+}
+
+test "a spreadsheet's export is read, with its columns in any order" {
+  logs = read_one(
+    "\u{feff}event,station,slot,time,quantity\r\n"
+      + "pick,7,\"A,1\",1970-01-01T01:00:05+01:00, 0 \r\n\r\n"
+  )
+  expect logs.events == Map.of_pairs([("A,1", [event(5, :pick(0))])])
+}
+
+test "a bad line is refused, with its file and number" {
+  bad = each(
+    "1970-01-01T00:00:01,A1,1,pick",
+    "1970-01-01T00:00:01Z,,1,pick",
+    "1970-01-01T00:00:01Z,A1,,pick",
+    "1970-01-01T00:00:01Z,A1,-1,pick",
+    "1970-01-01T00:00:01Z,A1,4294967296,pick",
+    "1970-01-01T00:00:01Z,A1,,emtpy",
+    "1970-01-01T00:00:01Z,A1",
+  )
+  ending = each("\n", "\n1970-01")
+  expect read_one(header + "1970-01-01T00:00:00Z,A1,,empty\n" + bad + ending) fails :bad_line(
+    "line.csv",
+    3,
+    _,
+  )
+}
+
+test "a line that isn't UTF-8 is refused" {
+  expect read_one(concat([header, [0xff, '\n']])) fails :bad_line("line.csv", 2, "it isn't UTF-8")
+}
+
+test "a log that's cut off anywhere gives just the events that were written in full" {
+  first = header + "1970-01-01T00:00:01Z,Tür,12,pick"
+  whole = first + "\n1970-01-01T00:00:02Z,Tür,,empty"
+  size = each(0..=whole.size)
+  written = if size == whole.size { 2 } else if size >= first.size { 1 } else { 0 }
+
+  events = read_one(whole.bytes[..size]).events.get("Tür") else []
+  expect events == [event(1, :pick(12)), event(2, :empty)][..written]
+}
+
+test "a log whose last line was left out is named" {
+  expect read_one(header + "1970-01-01T00:00:01Z,A1,,emp").unfinished == ["line.csv"]
+  expect read_one(header + "1970-01-01T00:00:01Z,A1,,empty").unfinished.is_empty()
+}
+
+test "a folder that's missing or has no logs is refused" {
+  expect read_folder("logs") fails :unreadable("logs", _)
+  Fs.write_file("logs/notes.txt", "")
+  expect read_folder("logs") fails :no_logs
+}
+
+test "a log that can't be read is refused, and not skipped" {
+  Fs.write_file("logs/a.csv", header)
+  Fs.write_file("logs/b.csv", header)
+  Fs.denied.push("logs/b.csv")
+  expect read_folder("logs") fails :unreadable("logs/b.csv", _)
+}
+
+test "any bytes are either read or refused" (bytes: List<u8>) {
+  _ = read_one(concat([header, bytes])) catch :bad_line(_, _, _) {}
+}
