@@ -46,6 +46,6 @@ pub fn Schedule.put(edit self, index: Size, take trip: Trip) {
 }
 
 // The time from this trip's departure to the next one's.
-fn Schedule.turnaround(self, trip: Trip) -> Int {
+pub fn Schedule.turnaround(self, trip: Trip) -> Int {
   @course.lap + trip.unloading + @course.route.loading.micros()
 }
