@@ -1,1 +1,44 @@
 // Times runners' loops, so that each two-bin slot is restocked before its second bin empties.
+
+import system
+import ./src/forecast { Forecast, Slot, Window }
+import ./src/logs { LogProblem, read_folder }
+import ./src/planner { Unsaveable, assign }
+import ./src/routes { LayoutProblem, Route, time_routes }
+import ./src/timetable { Timetable }
+
+pub data Plan {
+  // The next loops of each route's runner, in the order of the routes.
+  timetables: List<Timetable>,
+  // The slots that need a bin and are on no loop.
+  unsaveable: List<Unsaveable>,
+  // The stock, rate of use and projected empty time of each slot, in the order of the slot list.
+  forecasts: List<Forecast>,
+  // The slots that the logs mention and the slot list doesn't, sorted. Nothing is planned for them.
+  unknown_slots: List<Text>,
+  // The logs whose last line was left out, because it was only partly written.
+  unfinished_logs: List<Text>,
+}
+
+// Reads the .csv files in a folder, and plans the runners' next loops as of `now`. Each slot's rate
+// of use is taken from its picks in the `window` that ends then.
+export fn plan_refills(
+  log_folder: Str,
+  slots: [Slot],
+  routes: [Route],
+  now: Moment,
+  window: Window,
+) waits -> Plan fails LayoutProblem | LogProblem {
+  courses = time_routes(routes, slots, now)
+  logs = read_folder(system.any_path(log_folder))
+  forecasts = slots.map(slot => Forecast(slot, logs.events_at(slot.id), now, window))
+  (timetables, unsaveable) = assign(forecasts, courses)
+
+  Plan {
+    timetables,
+    unsaveable,
+    forecasts,
+    unknown_slots: logs.slots_other_than(Set.of(slots.map(slot => slot.id))),
+    unfinished_logs: logs.unfinished,
+  }
+}

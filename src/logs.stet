@@ -49,6 +49,12 @@ pub fn read_folder(folder: Path) -> Logs fails LogProblem {
   logs
 }
 
+pub fn Logs.events_at(self, slot: Str) -> [Event] { @events.get(slot) else [] }
+
+pub fn Logs.slots_other_than(self, known: Set<Text>) -> List<Text> {
+  @events.keys().filter(slot => not known.has(slot)).sorted()
+}
+
 // A hidden file is usually an editor's or a copying tool's draft of a log that's also there.
 fn is_log(name: Str) -> Bool {
   name.lower_ascii().ends_with(".csv") and not name.starts_with(".")

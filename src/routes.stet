@@ -23,9 +23,9 @@ pub type Place = dock | slot(Text)
 
 // The caller's knowledge of the floor.
 pub port Travel {
-  // How long the runner takes to walk between two places that are neighbors on their route. The
-  // same question has to get the same answer throughout a call. A negative time aborts the call.
-  time(runner: Str, from: Place, to: Place) pure -> Duration
+  // How long the runner takes to walk between two places that are neighbors on their route. It's
+  // asked once for each leg, in order. A negative time aborts the call.
+  time(runner: Str, from: Place, to: Place) readonly -> Duration
     guarded claim result >= 0s
 }
 
