@@ -1,0 +1,77 @@
+//! Prints the plan for a small supermarket, as of 08:00 UTC on 7 January 2027.
+
+use std::time::{Duration, SystemTime, UNIX_EPOCH};
+use stet_refill::stet::{self, BoxError, Micros};
+use stet_refill::{plan_refills, Place, Plan, Route, Shortfall, Slot, Travel};
+
+/// The dock is two minutes from the racks, and each rack is a minute from the next.
+struct Floor;
+
+impl Travel for Floor {
+    fn time(&self, _runner: String, from: Place, to: Place) -> Result<Micros, BoxError> {
+        let at_dock = from == Place::Dock || to == Place::Dock;
+        Ok(Micros::from_secs(if at_dock { 120 } else { 60 }))
+    }
+}
+
+fn main() -> Result<(), BoxError> {
+    let folder = std::env::args().nth(1).ok_or("usage: dashboard LOG_FOLDER")?;
+    let now = UNIX_EPOCH + Duration::from_secs(1_799_308_800);
+    let window = Micros::from_secs(30 * 60);
+
+    let bin_sizes =
+        [("bolts", 200), ("washers", 500), ("clips", 50), ("seals", 40), ("hinges", 20)];
+    let slots = bin_sizes.map(|(id, bin_size)| Slot {
+        id: id.into(),
+        bin_size,
+        unloading: Micros::from_secs(30),
+    });
+    let routes = [Route {
+        runner: "Ann".into(),
+        cart_bins: 2,
+        at_dock: now,
+        loading: Micros::from_secs(60),
+        slots: slots.iter().map(|slot| slot.id.clone()).collect(),
+    }];
+
+    // An async program would await this on its own executor.
+    let plan = stet::block_on(plan_refills(&folder, &slots, &routes, now, window, &Floor))?;
+    print(&plan)
+}
+
+fn print(plan: &Plan) -> Result<(), BoxError> {
+    for timetable in &plan.timetables {
+        for lap in &timetable.loops {
+            let (departs, returns) = (clock(lap.departs_at)?, clock(lap.returns_at)?);
+            println!("{} leaves at {departs}, and is back at {returns}", timetable.runner);
+            for stop in &lap.stops {
+                let margin = match stop.margin {
+                    Some(margin) => format!("{:.1} min to spare", margin.0 as f64 / 60e6),
+                    None => "not being picked".into(),
+                };
+                println!("  {} {}, {margin}", clock(stop.restocked_at)?, stop.slot);
+            }
+        }
+    }
+
+    for lost in &plan.unsaveable {
+        match lost.shortfall {
+            Shortfall::Minutes(minutes) => {
+                println!("Can't save {}: {minutes} min short", lost.slot)
+            }
+            Shortfall::NoRoute => println!("Can't save {}: no route passes it", lost.slot),
+        }
+    }
+    for slot in &plan.unknown_slots {
+        println!("Not in the slot list: {slot}");
+    }
+    for log in &plan.unfinished_logs {
+        println!("Still being written: {log}");
+    }
+    Ok(())
+}
+
+fn clock(time: SystemTime) -> Result<String, BoxError> {
+    let seconds = time.duration_since(UNIX_EPOCH)?.as_secs();
+    Ok(format!("{:02}:{:02}:{:02}", seconds / 3600 % 24, seconds / 60 % 60, seconds % 60))
+}

@@ -1,0 +1,130 @@
+//! What crosses between Rust and the library: plans, failures and bad values.
+
+mod common;
+
+use common::{now, route, slot, EvenFloor, LogFolder, Outcome};
+use std::time::Duration;
+use stet_refill::stet::{BoxError, Error, ErrorKind, Micros};
+use stet_refill::{LayoutProblem, LogProblem, Place, PlanRefillsFailure, Slot, Travel};
+
+const MINUTE_APART: EvenFloor = EvenFloor(Micros::from_secs(60));
+
+/// The 40 bolts that are left last 20 minutes.
+const BOLTS_LOG: &str = "2027-01-07T07:40:00Z,bolts,,empty\n2027-01-07T07:50:00Z,bolts,60,pick\n";
+
+fn folder_with_bolts(name: &str) -> LogFolder {
+    let folder = LogFolder::new(name);
+    folder.write("line.csv", BOLTS_LOG);
+    folder
+}
+
+fn plan_bolts(folder: &LogFolder, floor: &impl Travel) -> Outcome {
+    let slots = [slot("bolts")];
+    folder.plan(&slots, &[route("Ann", 2, &slots)], floor)
+}
+
+fn margin_of(outcome: Outcome) -> Option<Micros> {
+    outcome.unwrap().timetables[0].loops[0].stops[0].margin
+}
+
+fn kind_of(outcome: Outcome) -> ErrorKind {
+    match outcome {
+        Err(Error::Call(error)) => error.kind,
+        other => panic!("expected a call error, and got {other:?}"),
+    }
+}
+
+#[test]
+fn a_plan_has_rust_times() {
+    let plan = plan_bolts(&folder_with_bolts("plan"), &MINUTE_APART).unwrap();
+    assert_eq!(plan.forecasts[0].empty_at, Some(now() + Duration::from_secs(1200)));
+
+    let lap = &plan.timetables[0].loops[0];
+    assert_eq!((lap.departs_at, lap.returns_at), (now(), now() + Duration::from_secs(150)));
+    assert_eq!(lap.stops[0].restocked_at, now() + Duration::from_secs(90));
+    assert_eq!(lap.stops[0].margin, Some(Micros::from_secs(1110)));
+}
+
+#[test]
+fn a_negative_travel_time_aborts_the_call_and_only_that_call() {
+    let folder = folder_with_bolts("negative");
+    assert_eq!(kind_of(plan_bolts(&folder, &EvenFloor(Micros(-1)))), ErrorKind::Aborted);
+    assert_eq!(
+        margin_of(plan_bolts(&folder, &EvenFloor(Micros(0)))),
+        Some(Micros::from_secs(1170))
+    );
+}
+
+#[test]
+fn the_callers_own_error_comes_back() {
+    struct Unmapped;
+    impl Travel for Unmapped {
+        fn time(&self, _: String, _: Place, _: Place) -> Result<Micros, BoxError> {
+            Err("not on the map".into())
+        }
+    }
+
+    let Err(Error::Call(error)) = plan_bolts(&folder_with_bolts("unmapped"), &Unmapped) else {
+        panic!("the call should have ended");
+    };
+    assert_eq!(error.cause.unwrap().to_string(), "not on the map");
+}
+
+#[test]
+fn numbers_out_of_range_are_rejected() {
+    let folder = folder_with_bolts("range");
+    let bolts = slot("bolts");
+    for (slot, cart_bins) in [
+        (Slot { bin_size: 0, ..bolts.clone() }, 1),
+        (Slot { unloading: Micros(-1), ..bolts.clone() }, 1),
+        (bolts, 0),
+    ] {
+        let slots = [slot];
+        let outcome = folder.plan(&slots, &[route("Ann", cart_bins, &slots)], &MINUTE_APART);
+        assert_eq!(kind_of(outcome), ErrorKind::InvalidArgument);
+    }
+}
+
+#[test]
+fn failures_say_what_to_mend() {
+    let folder = folder_with_bolts("failures");
+    let outcome = folder.plan(&[slot("bolts"), slot("bolts")], &[], &MINUTE_APART);
+    assert!(matches!(
+        outcome,
+        Err(Error::Failed(PlanRefillsFailure::LayoutProblem(LayoutProblem::RepeatedSlot(_))))
+    ));
+
+    folder.write("more.csv", "2027-01-07T07:51:00Z,bolts,,pick\n");
+    let error = plan_bolts(&folder, &MINUTE_APART).unwrap_err();
+    assert_eq!(error.to_string(), "more.csv, line 2: a pick needs a quantity");
+    assert!(matches!(
+        error,
+        Error::Failed(PlanRefillsFailure::LogProblem(LogProblem::BadLine { .. }))
+    ));
+}
+
+#[test]
+#[cfg(unix)]
+fn a_link_out_of_the_folder_is_refused() {
+    let (source, folder) = (folder_with_bolts("source"), LogFolder::new("links"));
+    std::os::unix::fs::symlink(source.0.join("line.csv"), folder.0.join("line.csv")).unwrap();
+    assert!(matches!(
+        plan_bolts(&folder, &MINUTE_APART),
+        Err(Error::Failed(PlanRefillsFailure::LogProblem(LogProblem::Unreadable { .. })))
+    ));
+}
+
+#[test]
+fn calls_at_the_same_time_keep_to_their_own_floors() {
+    let folder = &folder_with_bolts("threads");
+    std::thread::scope(|scope| {
+        for seconds in 0..8 {
+            scope.spawn(move || {
+                for _ in 0..50 {
+                    let outcome = plan_bolts(folder, &EvenFloor(Micros::from_secs(seconds)));
+                    assert_eq!(margin_of(outcome), Some(Micros::from_secs(1170 - seconds)));
+                }
+            });
+        }
+    });
+}
