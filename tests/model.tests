@@ -1,0 +1,185 @@
+// Compares the planner with a slow model that walks each loop a step at a time, in whole minutes.
+// The model is written from SPEC.md, and calls none of the library's code.
+
+import random
+import /src/forecast { Forecast, Rate, Slot }
+import /src/planner { Unsaveable, assign }
+import /src/routes { Place, Route, Travel, time_routes }
+import /src/timetable { Timetable }
+
+const now = Moment.epoch()
+
+// A slot's id is its index. `reach` is the walk to it from the place before it on any route.
+data Rack { is_due: Bool, lasts: Int?, unloading: Int, reach: Int }
+data Runner { cart_bins: Int, free_at: Int, loading: Int, path: List<Int> }
+data Market { racks: List<Rack>, runners: List<Runner>, walk_home: Int }
+
+Market is Travel {
+  fn time(self, _runner: Str, _from: Place, to: Place) -> Duration {
+    :slot(id) = to else return 1m * @walk_home
+    1m * @racks[id.to_int() else panic("an id is an index")].reach
+  }
+}
+
+// The numbers are small, so that there are many ties and near misses.
+fn random_market(seed: Int, size: Int) -> Market {
+  var rng = random.new(seed)
+  racks = List.filled_by(size, _ => Rack {
+    is_due: rng.below(8) > 0,
+    lasts: if rng.below(8) == 0 { none } else { rng.below(6 * size) - 1 },
+    unloading: rng.below(4),
+    reach: rng.below(3),
+  })
+
+  runners = List.filled_by(1 + rng.below(2), _ => {
+    var path = List.filled_by(size, index => Int(index)).filter(_ => rng.below(4) > 0)
+    rng.shuffle(edit path)
+    Runner { cart_bins: 1 + rng.below(3), free_at: rng.below(6) - 2, loading: rng.below(2), path }
+  })
+
+  Market { racks, runners, walk_home: rng.below(4) }
+}
+
+fn Market.plan(self) -> (List<Timetable>, List<Unsaveable>) {
+  forecasts = List.filled_by(@racks.size, index => Forecast {
+    slot: Slot { id: "{index}", bin_size: 1, unloading: 1m * @racks[index].unloading },
+    stock: if @racks[index].is_due { :second_bin(1) } else { :two_bins },
+    rate: Rate { parts: 1, per: 1h },
+    empty_at: @racks[index].lasts.map(minutes => now + 1m * minutes),
+  })
+
+  laps = List.filled_by(@runners.size, index => Route {
+    runner: "runner {index}",
+    cart_bins: u32(@runners[index].cart_bins),
+    at_dock: now + 1m * @runners[index].free_at,
+    loading: 1m * @runners[index].loading,
+    slots: @runners[index].path.map(rack => "{rack}"),
+  })
+
+  with Travel = self {
+    assign(forecasts, time_routes(laps, forecasts.map(forecast => forecast.slot), now))
+  }
+}
+
+// Each runner's loops, as the racks that each serves.
+type Loads = List<List<List<Int>>>
+
+data Walked { departs: Int, stops: List<(Int, Int)>, returns: Int }
+
+fn Market.walk(self, runner: Runner, loads: [List<Int>]) -> List<Walked> {
+  var clock = max(runner.free_at, 0), walked = List<Walked>()
+  for load in loads {
+    clock += runner.loading
+    departs = clock
+    var stops = List<(Int, Int)>()
+    for rack in runner.path {
+      clock += @racks[rack].reach
+      if not load.has(rack) { continue }
+      clock += @racks[rack].unloading
+      stops.push((rack, clock))
+    }
+
+    clock += @walk_home
+    walked.push(Walked { departs, stops, returns: clock })
+  }
+
+  walked
+}
+
+fn Market.works(self, runner: Runner, loads: [List<Int>]) -> Bool {
+  loads.all(load => load.size <= runner.cart_bins and load.all(rack => runner.path.has(rack)))
+    and @walk(runner, loads).all(lap => lap.stops.all(((rack, at)) => @is_in_time(rack, at)))
+}
+
+fn Market.is_in_time(self, rack: Int, at: Int) -> Bool {
+  lasts = @racks[rack].lasts else return true
+  at < lasts
+}
+
+// Every working way to add a rack to a loop, or to give it a loop of its own before or after any.
+fn Market.ways_to_add(self, loads: Loads, rack: Int) -> List<Loads> {
+  var ways = List<Loads>()
+  for who, runner in @runners {
+    for at in 0..=loads[who].size {
+      var alone = loads
+      alone[who].insert(at, [rack])
+      if @works(runner, alone[who]) { ways.push(alone) }
+      if at == loads[who].size { continue }
+
+      var joined = loads
+      joined[who][at].push(rack)
+      if @works(runner, joined[who]) { ways.push(joined) }
+    }
+  }
+
+  ways
+}
+
+// The most racks from this index on that any plan could add to these loads.
+fn Market.most_saved(self, loads: Loads, rack: Int) -> Int {
+  if rack == @racks.size { return 0 }
+  var most = @most_saved(loads, rack + 1)
+  if not @racks[rack].is_due { return most }
+  for way in @ways_to_add(loads, rack) {
+    if most == @racks.size - rack { break }
+    most = max(most, 1 + @most_saved(way, rack + 1))
+  }
+
+  most
+}
+
+fn loads_of(timetables: [Timetable]) -> Loads {
+  timetables.map(each => each.loops.map(lap => lap.stops.map(stop => Int(stop.slot_index))))
+}
+
+fn check_times(market: Market, runner: Runner, timetable: Timetable, loads: [List<Int>]) {
+  expect market.works(runner, loads)
+  for index, walked in market.walk(runner, loads) {
+    lap = timetable.loops[index]
+    expect not lap.stops.is_empty()
+    expect (lap.departs_at, lap.returns_at)
+      == (now + 1m * walked.departs, now + 1m * walked.returns)
+    expect lap.stops.map(stop => (stop.slot, stop.restocked_at, stop.margin))
+      == walked.stops.map(((rack, at)) => {
+        ("{rack}", now + 1m * at, market.racks[rack].lasts.map(lasts => 1m * (lasts - at)))
+      })
+  }
+}
+
+test "a plan can be walked as it's written, and accounts for each slot" {
+  for seed in 0..2000 {
+    market = random_market(seed, 1 + seed % 12)
+    (timetables, unsaveable) = market.plan()
+    loads = loads_of(timetables)
+    for who, runner in market.runners { check_times(market, runner, timetables[who], loads[who]) }
+
+    listed = loads.join([]).join([]) + unsaveable.map(lost => Int(lost.slot_index))
+    for index, rack in market.racks {
+      expect listed.count(other => other == index) == if rack.is_due { 1 } else { 0 }
+    }
+  }
+}
+
+test "no unsaveable slot could be added to the plan" {
+  for seed in 0..2000 {
+    market = random_market(seed, 1 + seed % 12)
+    (timetables, unsaveable) = market.plan()
+    for lost in unsaveable {
+      expect (seed, market.ways_to_add(loads_of(timetables), lost.slot_index)) == (seed, [])
+    }
+  }
+}
+
+test "few plans give up on more slots than the best possible plan" {
+  var worse = 0
+  for seed in 0..1000 {
+    market = random_market(seed, 5)
+    saved = loads_of(market.plan().0).join([]).join([]).size
+    most = market.most_saved(market.runners.map(_ => List<List<Int>>()), 0)
+    expect saved <= most
+    if saved < most { worse += 1 }
+  }
+
+  // The planner doesn't try every plan, so this is a measurement, kept so that it can't get worse.
+  expect worse <= 11
+}
