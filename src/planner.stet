@@ -33,6 +33,7 @@ pub fn assign(forecasts: [Forecast], courses: [Course]) -> (List<Timetable>, Lis
   var schedules = courses.map(course => Schedule(course)), unsaveable = List<Unsaveable>()
   for slot_index in most_urgent_first(forecasts, choices) {
     if place(edit schedules, choices[slot_index]) { continue }
+    if place_by_moving_another(edit schedules, choices, slot_index) { continue }
     unsaveable.push(Unsaveable {
       slot: forecasts[slot_index].slot.id,
       slot_index,
@@ -85,6 +86,41 @@ fn place(edit schedules: [Schedule], choices: [Choice]) -> Bool {
   offer = soonest(schedules, choices) else return false
   schedules[offer.runner].put(offer.opening.index, offer.opening.trip)
   true
+}
+
+// Gives a slot another's place on a cart, if that one can still be served in time some other way.
+// Otherwise a slot that two runners pass could fill the only cart that passes this one.
+fn place_by_moving_another(
+  edit schedules: [Schedule],
+  choices: [List<Choice>],
+  slot_index: Size,
+) -> Bool {
+  for choice in choices[slot_index] {
+    for index in 0..schedules[choice.runner].trips.size {
+      if swap_into_trip(edit schedules, choices, choice, index) { return true }
+    }
+  }
+
+  false
+}
+
+// Tries the choice in place of each job on one trip. If none can move, nothing is changed.
+fn swap_into_trip(
+  edit schedules: [Schedule],
+  choices: [List<Choice>],
+  choice: Choice,
+  index: Size,
+) -> Bool {
+  original = copy schedules[choice.runner].trips[index]
+  for at, moved in original.jobs {
+    swapped = original.dropping(at).adding(choice.job)
+    if not schedules[choice.runner].allows(index, swapped) { continue }
+    schedules[choice.runner].put(index, swapped)
+    if place(edit schedules, choices[moved.slot_index]) { return true }
+    schedules[choice.runner].put(index, original)
+  }
+
+  false
 }
 
 fn soonest(schedules: [Schedule], choices: [Choice]) -> Offer? {

@@ -62,6 +62,21 @@ test "a slot on two routes goes to the runner who gets there first" {
     == ["Bob 0: B@2 A@4"]
 }
 
+test "a slot that two runners pass makes room for one that only one of them does" {
+  runners = [
+    route("Ann", 1, ["shared", "own"]),
+    Route { ..route("Bob", 1, ["shared"]), loading: 1m },
+  ]
+  expect outline([due("shared", 3m + 1s), due("own", 5m)], runners)
+    == ["Ann 0: own@3", "Bob 1: shared@3"]
+}
+
+test "a slot that's slow to unload waits a loop, if that saves one further along" {
+  heavy = Forecast { ..due("heavy", 16m), slot: Slot { id: "heavy", bin_size: 1, unloading: 10m } }
+  expect outline([heavy, due("light", 9m)], [route("Ann", 2, ["heavy", "light"])])
+    == ["Ann 0: light@3", "Ann 4: heavy@15"]
+}
+
 test "a route that passes a slot twice serves it once, on the way back if need be" {
   expect outline([due("A", 1h), due("B", 3m + 1s)], [route("Ann", 5, ["A", "B", "A"])])
     == ["Ann 0: B@3 A@5"]

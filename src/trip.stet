@@ -33,6 +33,12 @@ pub fn Trip.adding(self, job: Job) -> Trip {
   Trip(jobs)
 }
 
+pub fn Trip.dropping(self, at: Size) -> Trip {
+  var jobs = @jobs
+  _ = jobs.remove(at)
+  Trip(jobs)
+}
+
 // How long after leaving the dock one of its jobs is done.
 pub fn Trip.time_to_finish(self, job: Job) -> Int {
   job.walk + @jobs.sum(other => if other.position <= job.position { other.unloading } else { 0 })

@@ -181,5 +181,5 @@ test "few plans give up on more slots than the best possible plan" {
   }
 
   // The planner doesn't try every plan, so this is a measurement, kept so that it can't get worse.
-  expect worse <= 11
+  expect worse <= 5
 }
