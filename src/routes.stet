@@ -65,20 +65,75 @@ pub data Course {
 // `walk` is the whole walk from the dock.
 pub data Waypoint { slot_index: Size, walk: Int }
 
+pub spec fn Course.passes_its_slots(self, slots: [Slot]) -> Bool {
+  @waypoints.size == @route.slots.size and every position, waypoint in @waypoints {
+    waypoint.slot_index < slots.size and slots[waypoint.slot_index].id == @route.slots[position]
+  }
+}
+
+// Each slot is reached between the start of the lap and its end.
+pub spec fn Course.is_forward(self) -> Bool {
+  @lap >= 0 and every waypoint in @waypoints { 0 <= waypoint.walk <= @lap }
+}
+
+pub spec fn Course.starts_when_free(self, now: Moment) -> Bool {
+  @first_departure == max(now.micros(), @route.at_dock.micros()) + @route.loading.micros()
+}
+
+// The walk to each slot is the sum of the legs up to it, and the lap is the sum of them all.
+pub spec fn Course.has_legs(self, legs: [Int]) -> Bool {
+  legs.size == @route.slots.size + 1
+    and @waypoints.size == @route.slots.size
+    and @lap == legs.sum()
+    and every position, waypoint in @waypoints { waypoint.walk == legs[..position + 1].sum() }
+}
+
+spec fn Route.has_at(self, position: Int, place: Place) -> Bool {
+  if 0 <= position < @slots.size { place == :slot(@slots[position]) } else { place == :dock }
+}
+
 pub fn time_routes(routes: [Route], slots: [Slot], now: Moment) -> List<Course>
     fails LayoutProblem {
+  claim if succeeds {
+    result.size == routes.size and every index, course in result {
+      course.route == routes[index]
+        and course.passes_its_slots(slots)
+        and course.is_forward()
+        and course.starts_when_free(now)
+    }
+  }
+
+  claim if succeeds {
+    every course in result {
+      any Route.legs(asked) returned legs { asked == course.route and course.has_legs(legs) }
+    }
+  }
+
   var slot_indexes = Map<Text, Size>()
   for index, slot in slots {
+    invariant every id, at in slot_indexes { at < slots.size and slots[at].id == id }
+
     if slot_indexes.has(slot.id) { fail :repeated_slot(slot.id) }
     slot_indexes[slot.id] = index
   }
 
   var runners = Set<Text>(), courses = List<Course>()
-  for route in routes {
+  for done, route in routes {
+    invariant courses.size == done and every index, course in courses {
+      course.route == routes[index]
+        and course.passes_its_slots(slots)
+        and course.is_forward()
+        and course.starts_when_free(now)
+    }
+
+    invariant every course in courses {
+      any Route.legs(asked) returned legs { asked == course.route and course.has_legs(legs) }
+    }
+
     if runners.has(route.runner) { fail :repeated_runner(route.runner) }
     runners.add(route.runner)
 
-    course = Course(route, slot_indexes, now)
+    course = Course(route, route.legs(), slot_indexes, now)
     if not course.fits_calendar(slots) { fail :route_too_long(route.runner) }
     courses.push(course)
   }
@@ -86,23 +141,67 @@ pub fn time_routes(routes: [Route], slots: [Slot], now: Moment) -> List<Course>
   courses
 }
 
-fn Course.new(route: Route, slot_indexes: Map<Text, Size>, now: Moment) -> Course
+// Asks for the walk to each of the route's slots from the place before it, and then to the dock.
+fn Route.legs(self) -> List<Int> {
+  claim result.size == @slots.size + 1 and Travel.time.calls.size == result.size
+  claim every leg in result { leg >= 0 }
+  claim every position, call in Travel.time.calls {
+    call.args.runner == @runner
+      and @has_at(position - 1, call.args.from)
+      and @has_at(position, call.args.to)
+      and call.result is some(time)
+      and result[position] == time.micros()
+  }
+
+  var legs = List<Int>()
+  for position in 0..@slots.size + 1 {
+    invariant legs.size == position and Travel.time.calls.size == position
+    invariant every leg in legs { leg >= 0 }
+    invariant every at, call in Travel.time.calls {
+      call.args.runner == @runner
+        and @has_at(at - 1, call.args.from)
+        and @has_at(at, call.args.to)
+        and call.result is some(time)
+        and legs[at] == time.micros()
+    }
+
+    legs.push(Travel.time(@runner, @place(position - 1), @place(position)).micros())
+  }
+
+  legs
+}
+
+fn Course.new(route: Route, legs: [Int], slot_indexes: Map<Text, Size>, now: Moment) -> Course
     fails LayoutProblem {
+  proved require legs.size == route.slots.size + 1 and every leg in legs { leg >= 0 }
+  claim if succeeds {
+    result.route == route
+      and result.starts_when_free(now)
+      and result.has_legs(legs)
+      and every position, waypoint in result.waypoints {
+        slot_indexes.get(route.slots[position]) == waypoint.slot_index
+      }
+  }
+
+  claim if succeeds { result.is_forward() }
+
   var waypoints = List<Waypoint>(), walk = 0
   for position, id in route.slots {
+    invariant waypoints.size == position and walk == legs[..position].sum() and walk >= 0
+    invariant every at, waypoint in waypoints {
+      waypoint.walk == legs[..at + 1].sum()
+        and 0 <= waypoint.walk <= walk
+        and slot_indexes.get(route.slots[at]) == waypoint.slot_index
+    }
+
     slot_index = slot_indexes.get(id) else fail :unknown_slot(route.runner, id)
-    walk = walk.checked_add(route.leg(position)) else fail :route_too_long(route.runner)
+    walk = walk.checked_add(legs[position]) else fail :route_too_long(route.runner)
     waypoints.push(Waypoint { slot_index, walk })
   }
 
-  lap = walk.checked_add(route.leg(route.slots.size)) else fail :route_too_long(route.runner)
+  lap = walk.checked_add(legs[route.slots.size]) else fail :route_too_long(route.runner)
   first_departure = max(now.micros(), route.at_dock.micros()) + route.loading.micros()
   Course { route, first_departure, lap, waypoints }
-}
-
-// The walk to a position from the one before it. The dock is at both ends of the route.
-fn Route.leg(self, position: Int) -> Int {
-  Travel.time(@runner, @place(position - 1), @place(position)).micros()
 }
 
 fn Route.place(self, position: Int) -> Place {
