@@ -4,6 +4,47 @@ import ./routes { Course }
 import ./trip { Job, Trip }
 
 pub type Schedule { pub readonly course: Course, pub readonly trips: List<Trip> }
+  claim is_workable(@course, @trips)
+
+// Every trip fits the cart, and leaves in time.
+pub spec fn is_workable(course: Course, trips: [Trip]) -> Bool {
+  every index, trip in trips {
+    trip.jobs.size <= course.route.cart_bins and departure(course, trips, index) < trip.leave_before
+  }
+}
+
+pub spec fn departure(course: Course, trips: [Trip], index: Int) -> Int {
+  if index <= 0 or index > trips.size { return course.first_departure }
+  departure(course, trips, index - 1)
+    + course.lap
+    + trips[index - 1].unloading
+    + course.route.loading.micros()
+}
+
+pub spec fn Schedule.trips_with(self, index: Size, trip: Trip) -> [Trip] {
+  if index < @trips.size { @trips.with_item_at(index, trip) } else { @trips + [trip] }
+}
+
+pub spec fn Schedule.can_take(self, index: Size, trip: Trip) -> Bool {
+  index <= @trips.size and is_workable(@course, @trips_with(index, trip))
+}
+
+// How many bins it leaves at the slot with this index.
+pub spec fn Schedule.visits(self, slot: Int) -> Int { @trips.sum(trip => trip.visits(slot)) }
+
+pub spec fn Schedule.jobs_at(self, index: Size) -> [Job] {
+  if index < @trips.size { @trips[index].jobs } else { [] }
+}
+
+// The opening keeps the schedule workable, and adds just this job to it.
+pub spec fn Schedule.is_opening(self, opening: Opening, job: Job) -> Bool {
+  before = @jobs_at(opening.index)
+  @can_take(opening.index, opening.trip)
+    and (every other in opening.trip.jobs { other == job or before.has(other) })
+    and every slot: Int {
+      opening.trip.visits(slot) == before.sum(other => other.visits(slot)) + job.visits(slot)
+    }
+}
 
 // A way to fit in a job: make `trip` the one at `index`, which may be one past the last.
 pub data Opening { index: Size, trip: Trip, restocked_at: Int }
@@ -12,8 +53,12 @@ pub fn Schedule.new(course: Course) -> Schedule { Schedule { course, trips: [] }
 
 // Finds the first trip that can take the job with nothing late. That may be a new one at the end.
 pub fn Schedule.opening(self, job: Job) -> Opening? {
+  claim if result is some(opening) { @is_opening(opening, job) }
+
   var departs = @course.first_departure
   for index, existing in @trips {
+    invariant departs == departure(@course, @trips, index)
+
     if existing.jobs.size < @course.route.cart_bins {
       trip = existing.adding(job)
       if @allows(index, trip) {
@@ -26,13 +71,28 @@ pub fn Schedule.opening(self, job: Job) -> Opening? {
 
   trip = Trip([job])
   if departs >= trip.leave_before { return none }
+  prove every index in 0..=@trips.size {
+    departure(@course, @trips + [trip], index) == departure(@course, @trips, index)
+  } by {
+    later_trips_delay_none(@course, @trips, trip, index)
+  }
+
   Opening { index: @trips.size, trip, restocked_at: departs + trip.time_to_finish(job) }
 }
 
 // Whether every job would be on time with this trip in place of the one at `index`.
 pub fn Schedule.allows(self, index: Size, trip: Trip) -> Bool {
+  proved require index < @trips.size and trip.jobs.size <= @course.route.cart_bins
+  claim if result { @can_take(index, trip) }
+
+  spec changed = @trips_with(index, trip)
   var departs = @course.first_departure
   for at, existing in @trips {
+    invariant departs == departure(@course, changed, at)
+    invariant every done in 0..at {
+      departure(@course, changed, done) < changed[done].leave_before
+    }
+
     next = if at == index { trip } else { existing }
     if departs >= next.leave_before { return false }
     departs += @turnaround(next)
@@ -42,10 +102,26 @@ pub fn Schedule.allows(self, index: Size, trip: Trip) -> Bool {
 }
 
 pub fn Schedule.put(edit self, index: Size, take trip: Trip) {
+  proved require @can_take(index, trip)
+  claim @course == old @course and @trips == (old self).trips_with(index, old trip)
+  claim every slot: Int {
+    @visits(slot)
+      == (old self).visits(slot)
+        + (old trip).visits(slot)
+        - (old self).jobs_at(index).sum(job => job.visits(slot))
+  }
+
   if index == @trips.size { @trips.push(trip) } else { @trips[index] = trip }
 }
 
 // The time from this trip's departure to the next one's.
 pub fn Schedule.turnaround(self, trip: Trip) -> Int {
   @course.lap + trip.unloading + @course.route.loading.micros()
+}
+
+proof fn later_trips_delay_none(course: Course, trips: [Trip], trip: Trip, index: Int) {
+  require 0 <= index <= trips.size
+  claim departure(course, trips + [trip], index) == departure(course, trips, index)
+
+  if index > 0 { later_trips_delay_none(course, trips, trip, index - 1) }
 }

@@ -16,10 +16,36 @@ pub type Trip {
   // Leaving the dock at this time or later would make a job late.
   pub readonly leave_before: Int,
 }
+  claim in_route_order(@jobs)
+  claim @unloading == @jobs.sum(job => job.unloading)
+  claim every at, job in @jobs {
+    @leave_before + job.walk + @jobs[..at + 1].sum(done => done.unloading) <= job.deadline
+  }
+
+spec fn in_route_order(jobs: [Job]) -> Bool {
+  every later in 0..jobs.size {
+    every earlier in 0..later { jobs[earlier].position <= jobs[later].position }
+  }
+}
+
+// How many bins it leaves at the slot with this index.
+pub spec fn Job.visits(self, slot: Int) -> Int {
+  if @slot_index == slot { 1 } else { 0 }
+}
+
+pub spec fn Trip.visits(self, slot: Int) -> Int { @jobs.sum(job => job.visits(slot)) }
 
 pub fn Trip.new(take jobs: List<Job>) -> Trip {
+  proved require in_route_order(jobs)
+  claim result.jobs == old jobs
+
   var unloading = 0, leave_before = no_deadline
-  for job in jobs {
+  for index, job in jobs {
+    invariant unloading == jobs[..index].sum(done => done.unloading)
+    invariant every at in 0..index {
+      leave_before + jobs[at].walk + jobs[..at + 1].sum(done => done.unloading) <= jobs[at].deadline
+    }
+
     unloading += job.unloading
     leave_before = min(leave_before, job.deadline - job.walk - unloading)
   }
@@ -28,12 +54,23 @@ pub fn Trip.new(take jobs: List<Job>) -> Trip {
 }
 
 pub fn Trip.adding(self, job: Job) -> Trip {
+  claim result.jobs.size == @jobs.size + 1
+  claim every other in result.jobs { other == job or @jobs.has(other) }
+  claim every slot: Int { result.visits(slot) == @visits(slot) + job.visits(slot) }
+
   var jobs = @jobs
   jobs.insert(@jobs.find_where(other => other.position > job.position) else @jobs.size, job)
   Trip(jobs)
 }
 
 pub fn Trip.dropping(self, at: Size) -> Trip {
+  require at < @jobs.size
+  claim result.jobs.size == @jobs.size - 1
+  claim every other in result.jobs { @jobs.has(other) }
+  claim every slot: Int {
+    result.visits(slot) == @visits(slot) - @jobs[at].visits(slot)
+  }
+
   var jobs = @jobs
   _ = jobs.remove(at)
   Trip(jobs)
