@@ -1,8 +1,12 @@
 // A runner's schedule as the caller sees it, with a time for each departure and each stop.
 
-import ./schedule { Schedule }
+part lemmas/timetable
+
+import ./forecast { Forecast }
+import ./rules
+import ./schedule { Schedule, departure }
 import ./routes { Course }
-import ./trip { Trip, no_deadline }
+import ./trip { Job, Trip, no_deadline }
 
 // One runner's next loops, in the order that they leave.
 pub data Timetable { runner: Text, loops: List<Loop> }
@@ -30,10 +34,51 @@ pub data Stop {
   margin: Duration?,
 }
 
+pub spec fn Timetable.shows(self, schedule: Schedule) -> Bool {
+  @runner == schedule.course.route.runner
+    and @loops.size == schedule.trips.size
+    and every index, lap in @loops {
+      lap.shows(
+        schedule.course,
+        schedule.trips[index],
+        departure(schedule.course, schedule.trips, index),
+      )
+    }
+}
+
+spec fn Loop.shows(self, course: Course, trip: Trip, departs: Int) -> Bool {
+  @departs_at.micros() == departs
+    and @returns_at.micros() == departs + course.lap + trip.unloading
+    and @stops.size == trip.jobs.size
+    and every at, stop in @stops { stop.shows(course, trip, at, departs) }
+}
+
+spec fn Stop.shows(self, course: Course, trip: Trip, at: Int, departs: Int) -> Bool {
+  job = trip.jobs.get(at) else return false
+  restocked = departs + job.walk + trip.jobs[..at + 1].sum(done => done.unloading)
+  course.route.slots.get(job.position) == @slot
+    and @slot_index == job.slot_index
+    and @position == job.position
+    and @restocked_at.micros() == restocked
+    and match @margin {
+      some(margin) => job.deadline != no_deadline
+        and (margin.micros() == job.deadline - restocked
+          or not (0 <= job.deadline - restocked <= 1 << 60))
+      none => job.deadline == no_deadline
+    }
+}
+
 pub fn Timetable.new(schedule: Schedule) -> Timetable {
+  claim result.shows(schedule)
+
   course = schedule.course
   var loops = List<Loop>(), departs = course.first_departure
-  for trip in schedule.trips {
+  for index, trip in schedule.trips {
+    invariant loops.size == index and departs == departure(course, schedule.trips, index)
+    invariant every at, lap in loops {
+      lap.shows(course, schedule.trips[at], departure(course, schedule.trips, at))
+    }
+
     loops.push(Loop(course, trip, departs))
     departs += schedule.turnaround(trip)
   }
@@ -42,8 +87,13 @@ pub fn Timetable.new(schedule: Schedule) -> Timetable {
 }
 
 fn Loop.new(course: Course, trip: Trip, departs: Int) -> Loop {
+  claim result.shows(course, trip, departs)
+
   var stops = List<Stop>(), unloading = 0
-  for job in trip.jobs {
+  for index, job in trip.jobs {
+    invariant stops.size == index and unloading == trip.jobs[..index].sum(done => done.unloading)
+    invariant every at, stop in stops { stop.shows(course, trip, at, departs) }
+
     unloading += job.unloading
     restocked = departs + job.walk + unloading
     stops.push(Stop {

@@ -1,6 +1,7 @@
 // One cartload, before it's given a time to leave. Times are in microseconds, as in a Course.
 
-import ./forecast { end_of_calendar }
+import ./forecast { Forecast, end_of_calendar }
+import ./routes { Course }
 
 // The deadline of a slot that has no projected empty time.
 pub const no_deadline = end_of_calendar + 1
@@ -26,6 +27,17 @@ spec fn in_route_order(jobs: [Job]) -> Bool {
   every later in 0..jobs.size {
     every earlier in 0..later { jobs[earlier].position <= jobs[later].position }
   }
+}
+
+// The job is the one that the course and the forecasts call for at its position.
+pub spec fn Job.is_real(self, course: Course, forecasts: [Forecast]) -> Bool {
+  waypoint = course.waypoints.get(@position) else return false
+  forecast = forecasts.get(@slot_index) else return false
+  @slot_index == waypoint.slot_index
+    and @walk == waypoint.walk
+    and course.route.slots.get(@position) == forecast.slot.id
+    and @unloading == forecast.slot.unloading.micros()
+    and @deadline == if forecast.empty_at is some(at) { at.micros() } else { no_deadline }
 }
 
 // How many bins it leaves at the slot with this index.
