@@ -5,6 +5,7 @@ import ./src/forecast { Forecast, Slot, Window }
 import ./src/logs { LogProblem, read_folder }
 import ./src/planner { Unsaveable, assign }
 import ./src/routes { LayoutProblem, Route, time_routes }
+import ./src/rules
 import ./src/timetable { Timetable }
 
 pub data Plan {
@@ -29,6 +30,27 @@ export fn plan_refills(
   now: Moment,
   window: Window,
 ) waits -> Plan fails LayoutProblem | LogProblem {
+  claim if succeeds {
+    result.forecasts.size == slots.size and every index, forecast in result.forecasts {
+      forecast.slot == slots[index]
+        and forecast.empty_at == forecast.stock.empty_at(forecast.rate, now)
+    }
+  }
+
+  claim if succeeds {
+    rules.lists_each_once(result.timetables, result.unsaveable, result.forecasts)
+  }
+
+  claim if succeeds {
+    result.timetables.size == routes.size and any time_routes returned timed {
+      timed.size == routes.size and every index, course in timed {
+        course.route == routes[index]
+          and course.starts_when_free(now)
+          and rules.is_sound(result.timetables[index], course, result.forecasts)
+      }
+    }
+  }
+
   courses = time_routes(routes, slots, now)
   logs = read_folder(system.any_path(log_folder))
   forecasts = slots.map(slot => Forecast(slot, logs.events_at(slot.id), now, window))

@@ -87,7 +87,7 @@ fn recent_rate(events: [Event], now: Moment, window: Window) -> Rate {
 }
 
 // Rounds down to a microsecond. A time beyond the end of the calendar counts as never.
-fn Stock.empty_at(self, rate: Rate, now: Moment) -> Moment? {
+pub fn Stock.empty_at(self, rate: Rate, now: Moment) -> Moment? {
   // It's the last microsecond by which no more than what's left has been used.
   claim if self is :second_bin(left) {
     match result {

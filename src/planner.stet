@@ -2,8 +2,9 @@
 
 import ./forecast { Forecast }
 import ./routes { Course }
+import ./rules
 import ./schedule { Opening, Schedule }
-import ./timetable { Timetable }
+import ./timetable { Timetable, has_the_same_bins, keeps_the_rules }
 import ./trip { Job, no_deadline }
 
 // A slot that needs a bin, and that the plan can't restock in time.
@@ -27,27 +28,118 @@ data Choice { runner: Size, job: Job }
 
 data Offer { runner: Size, opening: Opening }
 
+// The plan so far: the ways to serve each slot, and each runner's schedule.
+type Planner { choices: List<List<Choice>>, schedules: List<Schedule> }
+
+// Each choice is filed under its own slot, and each scheduled job is one of the choices.
+spec fn Planner.is_consistent(self) -> Bool {
+  (every slot, list in @choices {
+    every choice in list {
+      choice.job.slot_index == slot and choice.runner < @schedules.size
+    }
+  })
+    and every runner, schedule in @schedules {
+      every trip in schedule.trips {
+        every job in trip.jobs { @offers(runner, job) }
+      }
+    }
+}
+
+spec fn Planner.offers(self, runner: Int, job: Job) -> Bool {
+  job.slot_index < @choices.size
+    and any choice in @choices[job.slot_index] { choice.runner == runner and choice.job == job }
+}
+
+spec fn Planner.visits(self, slot: Int) -> Int { @schedules.sum(schedule => schedule.visits(slot)) }
+
+// It's the earlier planner with one more bin for this slot, and as many as before for every other.
+spec fn Planner.adds(self, earlier: Planner, added: Int) -> Bool {
+  @is_consistent()
+    and @choices == earlier.choices
+    and @schedules.size == earlier.schedules.size
+    and (every runner, schedule in @schedules {
+      schedule.course == earlier.schedules[runner].course
+    })
+    and every slot: Int {
+      @visits(slot) == earlier.visits(slot) + if slot == added { 1 } else { 0 }
+    }
+}
+
 // Returns a timetable for each course, and the slots that are on none of them.
 pub fn assign(forecasts: [Forecast], courses: [Course]) -> (List<Timetable>, List<Unsaveable>) {
-  choices = choices_by_slot(forecasts, courses)
-  var schedules = courses.map(course => Schedule(course)), unsaveable = List<Unsaveable>()
-  for slot_index in most_urgent_first(forecasts, choices) {
-    if place(edit schedules, choices[slot_index]) { continue }
-    if place_by_moving_another(edit schedules, choices, slot_index) { continue }
+  proved require every course in courses {
+    course.is_forward() and course.passes_its_slots(forecasts.map(forecast => forecast.slot))
+  }
+
+  claim result.0.size == courses.size and every runner, timetable in result.0 {
+    rules.is_sound(timetable, courses[runner], forecasts)
+  }
+
+  claim rules.lists_each_once(result.0, result.1, forecasts)
+
+  var planner = Planner {
+    choices: choices_by_slot(forecasts, courses),
+    schedules: courses.map(course => Schedule(course)),
+  }
+
+  spec choices = planner.choices
+  var unsaveable = List<Unsaveable>()
+  due = most_urgent_first(forecasts, planner.choices)
+  for done, slot_index in due {
+    invariant planner.is_consistent() and planner.choices == choices
+    invariant planner.schedules.size == courses.size
+    invariant every runner, schedule in planner.schedules { schedule.course == courses[runner] }
+    invariant every lost in unsaveable {
+      lost.slot_index < forecasts.size and lost.slot == forecasts[lost.slot_index].slot.id
+    }
+
+    invariant every slot: Int {
+      planner.visits(slot) + unsaveable.count(lost => lost.slot_index == slot)
+        == due[..done].count(index => index == slot)
+    }
+
+    if planner.place(slot_index) or planner.place_by_moving_another(slot_index) { continue }
     unsaveable.push(Unsaveable {
       slot: forecasts[slot_index].slot.id,
       slot_index,
-      shortfall: shortfall(schedules, choices[slot_index]),
+      shortfall: planner.shortfall(slot_index),
     })
   }
 
-  (schedules.map(schedule => Timetable(schedule)), unsaveable)
+  timetables = planner.schedules.map(schedule => Timetable(schedule))
+  prove every runner, timetable in timetables {
+    rules.is_sound(timetable, courses[runner], forecasts)
+  } by {
+    keeps_the_rules(timetable, planner.schedules[runner], forecasts)
+  }
+
+  prove every slot: Int {
+    timetables.sum(timetable => rules.stops_at(timetable, slot)) == planner.visits(slot)
+  } by {
+    prove every runner, timetable in timetables {
+      rules.stops_at(timetable, slot) == planner.schedules[runner].visits(slot)
+    } by {
+      has_the_same_bins(timetable, planner.schedules[runner], slot)
+    }
+  }
+
+  (timetables, unsaveable)
 }
 
 fn choices_by_slot(forecasts: [Forecast], courses: [Course]) -> List<List<Choice>> {
+  proved require every course in courses {
+    course.passes_its_slots(forecasts.map(forecast => forecast.slot))
+  }
+
+  claim are_real(result, forecasts, courses)
+
   var choices = List.filled(forecasts.size, List<Choice>())
   for runner, course in courses {
+    invariant are_real(choices, forecasts, courses)
+
     for position, waypoint in course.waypoints {
+      invariant are_real(choices, forecasts, courses)
+
       forecast = forecasts[waypoint.slot_index]
       job = Job {
         slot_index: waypoint.slot_index,
@@ -64,11 +156,32 @@ fn choices_by_slot(forecasts: [Forecast], courses: [Course]) -> List<List<Choice
   choices
 }
 
+spec fn are_real(choices: [List<Choice>], forecasts: [Forecast], courses: [Course]) -> Bool {
+  choices.size == forecasts.size and every slot, list in choices {
+    every choice in list {
+      choice.job.slot_index == slot
+        and choice.runner < courses.size
+        and choice.job.is_real(courses[choice.runner], forecasts)
+    }
+  }
+}
+
 // The indexes of the slots that need a bin, by how soon a cart has to leave the dock for each. So a
 // distant slot can come before a near one that will be empty sooner.
 fn most_urgent_first(forecasts: [Forecast], choices: [List<Choice>]) -> List<Size> {
+  claim every index in result { index < forecasts.size }
+  claim every slot, forecast in forecasts {
+    result.count(index => index == slot) == if forecast.stock is :two_bins { 0 } else { 1 }
+  }
+
   var due = List<Size>()
   for slot_index, forecast in forecasts {
+    invariant every index in due { index < slot_index }
+    invariant every slot, other in forecasts {
+      due.count(index => index == slot)
+        == if slot >= slot_index or other.stock is :two_bins { 0 } else { 1 }
+    }
+
     if forecast.needs_bin() { due.push(slot_index) }
   }
 
@@ -82,51 +195,62 @@ fn last_departure(choices: [Choice]) -> Int {
 }
 
 // Gives a slot to the runner who can restock it soonest. Returns false if none can in time.
-fn place(edit schedules: [Schedule], choices: [Choice]) -> Bool {
-  offer = soonest(schedules, choices) else return false
-  schedules[offer.runner].put(offer.opening.index, offer.opening.trip)
+fn Planner.place(edit self, slot_index: Size) -> Bool {
+  proved require @is_consistent() and slot_index < @choices.size
+  claim if result { @adds(old self, slot_index) } else { self == old self }
+
+  offer = @soonest(@choices[slot_index]) else return false
+  @schedules[offer.runner].put(offer.opening.index, offer.opening.trip)
   true
 }
 
 // Gives a slot another's place on a cart, if that one can still be served in time some other way.
 // Otherwise a slot that two runners pass could fill the only cart that passes this one.
-fn place_by_moving_another(
-  edit schedules: [Schedule],
-  choices: [List<Choice>],
-  slot_index: Size,
-) -> Bool {
-  for choice in choices[slot_index] {
-    for index in 0..schedules[choice.runner].trips.size {
-      if swap_into_trip(edit schedules, choices, choice, index) { return true }
+fn Planner.place_by_moving_another(edit self, slot_index: Size) -> Bool {
+  proved require @is_consistent() and slot_index < @choices.size
+  claim if result { @adds(old self, slot_index) } else { self == old self }
+
+  for choice in copy @choices[slot_index] {
+    invariant self == old self
+
+    for index in 0..@schedules[choice.runner].trips.size {
+      invariant self == old self
+
+      if @swap_into_trip(choice, index) { return true }
     }
   }
 
   false
 }
 
-// Tries the choice in place of each job on one trip. If none can move, nothing is changed.
-fn swap_into_trip(
-  edit schedules: [Schedule],
-  choices: [List<Choice>],
-  choice: Choice,
-  index: Size,
-) -> Bool {
-  original = copy schedules[choice.runner].trips[index]
+// Tries the choice in place of each job on one of its runner's trips.
+fn Planner.swap_into_trip(edit self, choice: Choice, index: Size) -> Bool {
+  proved require @is_consistent() and @offers(choice.runner, choice.job)
+  proved require choice.runner < @schedules.size and index < @schedules[choice.runner].trips.size
+  claim if result { @adds(old self, choice.job.slot_index) } else { self == old self }
+
+  original = copy @schedules[choice.runner].trips[index]
   for at, moved in original.jobs {
+    invariant self == old self
+
     swapped = original.dropping(at).adding(choice.job)
-    if not schedules[choice.runner].allows(index, swapped) { continue }
-    schedules[choice.runner].put(index, swapped)
-    if place(edit schedules, choices[moved.slot_index]) { return true }
-    schedules[choice.runner].put(index, original)
+    if not @schedules[choice.runner].allows(index, swapped) { continue }
+    @schedules[choice.runner].put(index, swapped)
+    if @place(moved.slot_index) { return true }
+    @schedules[choice.runner].put(index, original)
   }
 
   false
 }
 
-fn soonest(schedules: [Schedule], choices: [Choice]) -> Offer? {
+fn Planner.soonest(self, choices: [Choice]) -> Offer? {
+  claim if result is some(offer) { @is_offer(offer, choices) }
+
   var best: Offer? = none
   for choice in choices {
-    opening = schedules[choice.runner].opening(choice.job) else continue
+    invariant if best is some(offer) { @is_offer(offer, choices) }
+
+    opening = @schedules[choice.runner].opening(choice.job) else continue
     if best is some(offer) and offer.opening.restocked_at <= opening.restocked_at { continue }
     best = Offer { runner: choice.runner, opening }
   }
@@ -134,12 +258,19 @@ fn soonest(schedules: [Schedule], choices: [Choice]) -> Offer? {
   best
 }
 
+spec fn Planner.is_offer(self, offer: Offer, choices: [Choice]) -> Bool {
+  offer.runner < @schedules.size and any choice in choices {
+    choice.runner == offer.runner and @schedules[offer.runner].is_opening(offer.opening, choice.job)
+  }
+}
+
 // Measures a slot that couldn't be placed, by when it would be restocked if it had no deadline.
-fn shortfall(schedules: [Schedule], choices: [Choice]) -> Shortfall {
+fn Planner.shortfall(self, slot_index: Size) -> Shortfall {
+  choices = @choices[slot_index]
   first = choices.first() else return :no_route
   patient =
     choices.map(choice => Choice { ..choice, job: Job { ..choice.job, deadline: no_deadline } })
-  offer = soonest(schedules, patient) else panic("a job with no deadline fits in a new trip")
+  offer = @soonest(patient) else panic("a job with no deadline fits in a new trip")
   late = offer.opening.restocked_at - first.job.deadline
 
   // A bin that comes just as the slot empties is too late, so that's reported as a minute.

@@ -1,6 +1,7 @@
-// What a timetable promises, in terms of what the caller sees. Only claims use these.
+// What a plan promises, in terms of what the caller sees. Only claims use these.
 
 import ./forecast { Forecast }
+import ./planner { Unsaveable }
 import ./routes { Course }
 import ./timetable { Loop, Stop, Timetable }
 
@@ -66,6 +67,22 @@ pub spec fn is_in_time(lap: Loop, forecasts: [Forecast]) -> Bool {
 pub spec fn runs_forward(lap: Loop) -> Bool {
   lap.departs_at <= lap.returns_at
     and every stop in lap.stops { lap.departs_at <= stop.restocked_at <= lap.returns_at }
+}
+
+// Each slot whose first bin is empty has one stop or is listed once, and no other slot has either.
+pub spec fn lists_each_once(
+  timetables: [Timetable],
+  unsaveable: [Unsaveable],
+  forecasts: [Forecast],
+) -> Bool {
+  (every lost in unsaveable {
+    lost.slot_index < forecasts.size and lost.slot == forecasts[lost.slot_index].slot.id
+  })
+    and every slot, forecast in forecasts {
+      timetables.sum(timetable => stops_at(timetable, slot))
+          + unsaveable.count(lost => lost.slot_index == slot)
+        == if forecast.stock is :two_bins { 0 } else { 1 }
+    }
 }
 
 // How many of a runner's stops are at the slot with this index.
