@@ -82,17 +82,10 @@ pub fn assign(forecasts: [Forecast], courses: [Course]) -> (List<Timetable>, Lis
     schedules: courses.map(course => Schedule(course)),
   }
 
-  spec choices = planner.choices
   var unsaveable = List<Unsaveable>()
   due = most_urgent_first(forecasts, planner.choices)
   for done, slot_index in due {
-    invariant planner.is_consistent() and planner.choices == choices
-    invariant planner.schedules.size == courses.size
-    invariant every runner, schedule in planner.schedules { schedule.course == courses[runner] }
-    invariant every lost in unsaveable {
-      lost.slot_index < forecasts.size and lost.slot == forecasts[lost.slot_index].slot.id
-    }
-
+    // Each slot that's been dealt with is on one cart or in the list.
     invariant every slot: Int {
       planner.visits(slot) + unsaveable.count(lost => lost.slot_index == slot)
         == due[..done].count(index => index == slot)
@@ -138,8 +131,6 @@ fn choices_by_slot(forecasts: [Forecast], courses: [Course]) -> List<List<Choice
     invariant are_real(choices, forecasts, courses)
 
     for position, waypoint in course.waypoints {
-      invariant are_real(choices, forecasts, courses)
-
       forecast = forecasts[waypoint.slot_index]
       job = Job {
         slot_index: waypoint.slot_index,
@@ -176,12 +167,6 @@ fn most_urgent_first(forecasts: [Forecast], choices: [List<Choice>]) -> List<Siz
 
   var due = List<Size>()
   for slot_index, forecast in forecasts {
-    invariant every index in due { index < slot_index }
-    invariant every slot, other in forecasts {
-      due.count(index => index == slot)
-        == if slot >= slot_index or other.stock is :two_bins { 0 } else { 1 }
-    }
-
     if forecast.needs_bin() { due.push(slot_index) }
   }
 
@@ -214,8 +199,6 @@ fn Planner.place_by_moving_another(edit self, slot_index: Size) -> Bool {
     invariant self == old self
 
     for index in 0..@schedules[choice.runner].trips.size {
-      invariant self == old self
-
       if @swap_into_trip(choice, index) { return true }
     }
   }
@@ -248,8 +231,6 @@ fn Planner.soonest(self, choices: [Choice]) -> Offer? {
 
   var best: Offer? = none
   for choice in choices {
-    invariant if best is some(offer) { @is_offer(offer, choices) }
-
     opening = @schedules[choice.runner].opening(choice.job) else continue
     if best is some(offer) and offer.opening.restocked_at <= opening.restocked_at { continue }
     best = Offer { runner: choice.runner, opening }

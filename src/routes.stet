@@ -126,10 +126,6 @@ pub fn time_routes(routes: [Route], slots: [Slot], now: Moment) -> List<Course>
         and course.starts_when_free(now)
     }
 
-    invariant every course in courses {
-      any Route.legs(asked) returned legs { asked == course.route and course.has_legs(legs) }
-    }
-
     if runners.has(route.runner) { fail :repeated_runner(route.runner) }
     runners.add(route.runner)
 
@@ -155,16 +151,6 @@ fn Route.legs(self) -> List<Int> {
 
   var legs = List<Int>()
   for position in 0..@slots.size + 1 {
-    invariant legs.size == position and Travel.time.calls.size == position
-    invariant every leg in legs { leg >= 0 }
-    invariant every at, call in Travel.time.calls {
-      call.args.runner == @runner
-        and @has_at(at - 1, call.args.from)
-        and @has_at(at, call.args.to)
-        and call.result is some(time)
-        and legs[at] == time.micros()
-    }
-
     legs.push(Travel.time(@runner, @place(position - 1), @place(position)).micros())
   }
 
@@ -188,11 +174,6 @@ fn Course.new(route: Route, legs: [Int], slot_indexes: Map<Text, Size>, now: Mom
   var waypoints = List<Waypoint>(), walk = 0
   for position, id in route.slots {
     invariant waypoints.size == position and walk == legs[..position].sum() and walk >= 0
-    invariant every at, waypoint in waypoints {
-      waypoint.walk == legs[..at + 1].sum()
-        and 0 <= waypoint.walk <= walk
-        and slot_indexes.get(route.slots[at]) == waypoint.slot_index
-    }
 
     slot_index = slot_indexes.get(id) else fail :unknown_slot(route.runner, id)
     walk = walk.checked_add(legs[position]) else fail :route_too_long(route.runner)

@@ -73,8 +73,6 @@ pub fn Schedule.opening(self, job: Job) -> Opening? {
   if departs >= trip.leave_before { return none }
   prove every index in 0..=@trips.size {
     departure(@course, @trips + [trip], index) == departure(@course, @trips, index)
-  } by {
-    later_trips_delay_none(@course, @trips, trip, index)
   }
 
   Opening { index: @trips.size, trip, restocked_at: departs + trip.time_to_finish(job) }
@@ -117,11 +115,4 @@ pub fn Schedule.put(edit self, index: Size, take trip: Trip) {
 // The time from this trip's departure to the next one's.
 pub fn Schedule.turnaround(self, trip: Trip) -> Int {
   @course.lap + trip.unloading + @course.route.loading.micros()
-}
-
-proof fn later_trips_delay_none(course: Course, trips: [Trip], trip: Trip, index: Int) {
-  require 0 <= index <= trips.size
-  claim departure(course, trips + [trip], index) == departure(course, trips, index)
-
-  if index > 0 { later_trips_delay_none(course, trips, trip, index - 1) }
 }

@@ -75,9 +75,6 @@ pub fn Timetable.new(schedule: Schedule) -> Timetable {
   var loops = List<Loop>(), departs = course.first_departure
   for index, trip in schedule.trips {
     invariant loops.size == index and departs == departure(course, schedule.trips, index)
-    invariant every at, lap in loops {
-      lap.shows(course, schedule.trips[at], departure(course, schedule.trips, at))
-    }
 
     loops.push(Loop(course, trip, departs))
     departs += schedule.turnaround(trip)

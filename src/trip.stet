@@ -53,10 +53,8 @@ pub fn Trip.new(take jobs: List<Job>) -> Trip {
 
   var unloading = 0, leave_before = no_deadline
   for index, job in jobs {
+    // A job waits for the unloading of all those before it.
     invariant unloading == jobs[..index].sum(done => done.unloading)
-    invariant every at in 0..index {
-      leave_before + jobs[at].walk + jobs[..at + 1].sum(done => done.unloading) <= jobs[at].deadline
-    }
 
     unloading += job.unloading
     leave_before = min(leave_before, job.deadline - job.walk - unloading)

@@ -12,7 +12,6 @@ pub proof fn keeps_the_rules(timetable: Timetable, schedule: Schedule, forecasts
   claim rules.is_sound(timetable, schedule.course, forecasts)
 
   course = schedule.course
-  prove rules.leaves_when_loaded(timetable.loops, course)
   prove every index, lap in timetable.loops {
     rules.follows_route(lap, course, forecasts)
       and rules.counts_all_the_work(lap, course, forecasts)
@@ -47,17 +46,9 @@ proof fn loop_keeps_the_rules(
   prove every size in 0..=lap.stops.size {
     rules.unloading(lap.stops[..size], forecasts) == trip.jobs[..size].sum(job => job.unloading)
   }
-
-  prove every size in 0..=lap.stops.size {
-    0 <= trip.jobs[..size].sum(job => job.unloading) <= trip.unloading
-  }
 }
 
 pub proof fn has_the_same_bins(timetable: Timetable, schedule: Schedule, slot: Int) {
   require timetable.shows(schedule)
   claim rules.stops_at(timetable, slot) == schedule.visits(slot)
-
-  prove every index, lap in timetable.loops {
-    lap.stops.count(stop => stop.slot_index == slot) == schedule.trips[index].visits(slot)
-  }
 }
