@@ -1,5 +1,5 @@
 import system { FakeDisk }
-import ./src/routes { FakeFloor, Travel, route }
+import ./src/routes { FakeFloor, Place, Travel, route }
 
 with Travel = FakeFloor {}, Fs, Disk, FileInfo, FileControl = FakeDisk.new()
 
@@ -60,4 +60,31 @@ test "a failing disk gives a failure or the whole plan, and never part of one" {
 
     expect plan == expected
   })
+}
+
+// The ends of each range, and something ordinary between them.
+test "the largest and smallest numbers give a plan or a refusal, and never a panic" {
+  write_logs()
+  longest = 1us * (1 << 60)
+  now = each(noon - longest, noon, noon + longest - 10m, noon + longest)
+  bin_size: u32 = each(1, 100, 4_294_967_295)
+  unloading = each(0s, 1m, longest / 5, longest)
+  slots = ["bolts", "nuts"].map(id => Slot { id, bin_size, unloading })
+  ann = Route { ..route("Ann", 1, ["bolts", "nuts"]), loading: each(0s, longest / 7, longest) }
+
+  with Travel = FakeFloor { legs: Map.of_pairs([(Place.dock, each(0s, longest / 5, longest))]) } {
+    plan = plan_refills(
+      "logs",
+      slots,
+      [ann],
+      now,
+      each(1us, 30m, longest),
+    ) catch LayoutProblem(problem) {
+      expect problem == :route_too_long("Ann")
+      return
+    }
+
+    stops = plan.timetables[0].loops.sum(lap => lap.stops.size)
+    expect stops + plan.unsaveable.size == if now < noon { 0 } else { 2 }
+  }
 }

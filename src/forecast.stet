@@ -35,7 +35,7 @@ pub type Stock =
   | ran_out(Moment)
 
 // A rate of use, as an exact fraction: so many parts per so much time.
-pub data Rate { parts: Size, per: Window }
+pub data Rate { parts: u64, per: Window }
 
 // Where a slot stands now.
 pub data Forecast {
@@ -78,7 +78,7 @@ fn Stock.after(self, event: Event, bin_size: Parts) -> Stock {
 }
 
 fn recent_rate(events: [Event], now: Moment, window: Window) -> Rate {
-  var parts = 0
+  var parts: u64 = 0
   for event in events {
     if event.change is :pick(picked) and now - event.at < window { parts += picked }
   }
@@ -88,6 +88,8 @@ fn recent_rate(events: [Event], now: Moment, window: Window) -> Rate {
 
 // Rounds down to a microsecond. A time beyond the end of the calendar counts as never.
 pub fn Stock.empty_at(self, rate: Rate, now: Moment) -> Moment? {
+  claim if self is :ran_out(at) { result == at }
+
   // It's the last microsecond by which no more than what's left has been used.
   claim if self is :second_bin(left) {
     match result {

@@ -170,6 +170,35 @@ test "no unsaveable slot could be added to the plan" {
   }
 }
 
+// When each runner who passes a rack would restock it, on a loop of its own after these loads.
+fn Market.trips_alone(self, loads: Loads, rack: Int) -> List<Int> {
+  var times = List<Int>()
+  for who, runner in @runners {
+    for (_, at) in @walk(runner, loads[who] + [[rack]])[loads[who].size].stops { times.push(at) }
+  }
+
+  times
+}
+
+test "a shortfall is between going there first and going there after everything else" {
+  for seed in 0..2000 {
+    market = random_market(seed, 1 + seed % 12)
+    (timetables, unsaveable) = market.plan()
+    for lost in unsaveable {
+      soonest =
+        market.trips_alone(market.runners.map(_ => List<List<Int>>()), lost.slot_index).min()
+      latest = market.trips_alone(loads_of(timetables), lost.slot_index).min()
+      match (soonest, latest, market.racks[lost.slot_index].lasts) {
+        (some(first), some(last), some(lasts)) => {
+          expect lost.shortfall is :minutes(short)
+            and max(first - lasts, 1) <= short <= max(last - lasts, 1)
+        }
+        else => { expect soonest is none and lost.shortfall == :no_route }
+      }
+    }
+  }
+}
+
 test "few plans give up on more slots than the best possible plan" {
   var worse = 0
   for seed in 0..1000 {
