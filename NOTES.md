@@ -15,3 +15,17 @@ SPEC.md leaves these open. Each says what the library does for now.
 3. Every slot whose first bin is empty is on exactly one loop or listed as unsaveable, never both. No other slot is on either.
 4. A slot's projected empty time never moves later when its rate of use rises.
 5. A runner is never sent out before now, before they're at the dock, or before they're back from their last loop and have loaded the cart.
+
+## Other rules
+- Events after `now` are ignored. The window leaves out its first instant and includes `now`.
+- Events at the same time are applied by file name, and then by line. Repeated lines all count, so a copy of a log doubles its events.
+- A slot starts with both bins until its first card. A refill with no card outstanding changes nothing, and a slot that ran out needs two.
+- A slot that has run out is always unsaveable, and its shortfall counts from when it ran out.
+- A slot that needs a bin and has no recent picks has no empty time or margin. It's planned last.
+- A slot that needs a bin and is on no route is unsaveable, with `NoRoute` in place of minutes.
+- A shortfall is measured to the soonest delivery that keeps the more urgent slots on time. It's rounded up, and a bin that would come just as the slot empties is 1 minute short.
+- Loops leave as early as they can, and no safety margin is kept: a stop may be only just in time.
+- A route may pass a slot more than once, and routes may share slots. A runner has one route.
+- A log's columns are found by name, others are ignored, and cells are trimmed. Only a pick's quantity is used.
+- A last line with no line ending counts if it reads as an event. With `event` as the last column, a partly written one never does.
+- Hidden files and subfolders aren't read, and `.csv` may be in any case. A folder with no logs, or a log that links out of the folder, fails the call.

@@ -41,6 +41,7 @@ export fn plan_refills(
     rules.lists_each_once(result.timetables, result.unsaveable, result.forecasts)
   }
 
+  // The walks are those that `time_routes` got from the caller during this call.
   claim if succeeds {
     result.timetables.size == routes.size and any time_routes returned timed {
       timed.size == routes.size and every index, course in timed {
