@@ -49,6 +49,35 @@ test "a folder of logs becomes a plan" {
   expect plan.unfinished_logs == ["picks.csv"]
 }
 
+fn plan_bolts(lines: [Text], window: Window) -> Plan {
+  Fs.write_file("logs/line.csv", "time,slot,quantity,event\n{lines.join("\n")}\n")
+  plan_refills("logs", [slot_named("bolts")], [route("Ann", 1, ["bolts"])], noon, window)
+}
+
+test "steady use gives the same empty time, whatever the caller's window" {
+  // Two bolts are picked each minute, so a full bin lasts 50 minutes.
+  picks = List.filled_by(120, ago => "{noon - 1m * ago},bolts,2,pick")
+  minutes = each(1, 10, 30, 60)
+  forecast = plan_bolts(picks + ["{noon},bolts,,empty"], 1m * minutes).forecasts[0]
+  expect (forecast.rate.parts, forecast.rate.per) == (u64(2 * minutes), 1m * minutes)
+  expect forecast.empty_at == noon + 50m
+}
+
+test "equal picks in one second each count, and so does a copy of a log" {
+  pick = "{noon - 1m},bolts,10,pick"
+  Fs.write_file("logs/other.csv", "time,slot,quantity,event\n{pick}\n")
+  forecast = plan_bolts(["{noon - 2m},bolts,,empty", pick, pick], 30m).forecasts[0]
+  expect (forecast.stock, forecast.rate.parts) == (:second_bin(70), 30)
+
+  Fs.write_file("logs/other copy.csv", Fs.files["logs/other.csv"])
+  expect plan_at_noon().forecasts[1].stock == :second_bin(60)
+}
+
+test "unknown slots are sorted, and each is named once" {
+  lines = ["rivets", "clips", "bolts", "rivets", "Bolts"].map(id => "{noon},{id},1,pick")
+  expect plan_bolts(lines, 30m).unknown_slots == ["Bolts", "clips", "rivets"]
+}
+
 test "a failing disk gives a failure or the whole plan, and never part of one" {
   write_logs()
   expected = plan_at_noon()

@@ -1,0 +1,178 @@
+// Compares `plan_refills` with a slow model that begins from the lines of the logs, and goes
+// through them a second at a time. The model is written from SPEC.md and NOTES.md, and calls none
+// of the library's code.
+
+import random
+import system { FakeDisk }
+import /refill { Plan, plan_refills }
+import /src/forecast { Forecast, Rate, Slot, Stock }
+import /src/planner { Shortfall }
+import /src/routes { FakeFloor, Route, Travel }
+
+with Fs, Disk, FileInfo, FileControl = FakeDisk.new()
+
+// Times are in seconds since the start of the shift.
+const shift_start = Moment.from_seconds(1_799_308_800)
+const shift_length = 20
+
+// Both lists are in sorted order, which puts capitals first, and 10 before 9.
+const file_names: List<Text> = ["Press.CSV", "line-10.csv", "line-9.csv"]
+const slot_ids: List<Text> = ["B10", "B9", "Z", "a", "ü"]
+
+type Kind = pick | empty | refill
+data Line { file: Text, second: Int, slot: Text, kind: Kind, quantity: Int }
+
+// Each slot has a runner to itself, so that what the plan does for it follows from its forecast.
+data Shift { lines: List<Line>, slots: List<Slot>, now: Int, window: Duration, walk: Duration }
+
+fn moment(second: Int) -> Moment { shift_start + 1s * second }
+
+// The numbers are small, so that there are many ties, and picks that just empty a bin.
+fn random_shift(seed: Int) -> Shift {
+  var rng = random.new(seed), lines = List<Line>()
+  for _ in 0..rng.below(60) {
+    line = Line {
+      file: file_names[rng.below(file_names.size)],
+      second: rng.below(shift_length),
+      slot: slot_ids[rng.below(slot_ids.size)],
+      kind: [Kind.pick, :pick, :pick, :pick, :empty, :empty, :refill][rng.below(7)],
+      quantity: rng.below(5),
+    }
+
+    lines.push(line)
+    if rng.below(6) == 0 { lines.push(line) }
+    if rng.below(6) == 0 { lines.push(Line { ..line, file: file_names[0] }) }
+  }
+
+  var ids = slot_ids.filter(_ => rng.below(3) > 0)
+  rng.shuffle(edit ids)
+  Shift {
+    lines,
+    slots: ids.map(id => Slot { id, bin_size: u32(1 + rng.below(12)), unloading: 1s }),
+    now: rng.below(shift_length + 2),
+    window: [1us, 500ms, 1s, 10m][rng.below(4)] * (1 + rng.below(shift_length)),
+    walk: [1s, 1m][rng.below(2)] * rng.below(4),
+  }
+}
+
+fn Shift.plan(self) -> Plan {
+  for name in file_names {
+    var text: Text = "time,slot,quantity,event\n"
+    for line in @lines.filter(line => line.file == name) {
+      text.add("{moment(line.second)},{line.slot},{line.quantity},{line.kind.name}\n")
+    }
+
+    Fs.write_file("logs/{name}", text)
+  }
+
+  laps = @slots.map(slot => Route {
+    runner: slot.id,
+    cart_bins: 1,
+    at_dock: shift_start,
+    loading: 0s,
+    slots: [slot.id],
+  })
+
+  with Travel = FakeFloor { legs: Map.of(@slots, slot => (routes.Place.slot(slot.id), @walk)) } {
+    plan_refills("logs", @slots, laps, moment(@now), @window)
+  }
+}
+
+// The slot's lines up to now, by time, then by file name, and then as they were written.
+fn Shift.history(self, slot: Slot) -> List<Line> {
+  own = @lines.filter(line => line.slot == slot.id)
+  var history = List<Line>()
+  for second in 0..=@now {
+    for name in file_names {
+      history.append(own.filter(line => line.second == second and line.file == name))
+    }
+  }
+
+  history
+}
+
+// Counts the bins that are empty, and takes parts out of the last one singly.
+fn Shift.stock(self, slot: Slot) -> Stock {
+  var empty_bins = 0, taken = 0, last_emptied = 0
+  for line in @history(slot) {
+    before = empty_bins
+    match line.kind {
+      :empty => empty_bins = min(empty_bins + 1, 2)
+      :refill => empty_bins = max(empty_bins - 1, 0)
+      :pick => for _ in 0..line.quantity {
+        if empty_bins == 1 { taken += 1 }
+        if taken == slot.bin_size { empty_bins = 2 }
+      }
+    }
+
+    if empty_bins != 1 { taken = 0 }
+    if empty_bins > before { last_emptied = line.second }
+  }
+
+  match empty_bins {
+    0 => :two_bins
+    1 => :second_bin(u32(slot.bin_size - taken))
+    else => :ran_out(moment(last_emptied))
+  }
+}
+
+fn Shift.forecast(self, slot: Slot) -> Forecast {
+  parts = @history(slot)
+    .filter(line => line.kind == :pick and moment(line.second) > moment(@now) - @window)
+    .sum(line => line.quantity)
+
+  stock = @stock(slot)
+  empty_at: Moment? = match stock {
+    :ran_out(at) => at
+    :second_bin(left) if parts > 0 => moment(@now) + @window * Int(left) / parts
+    else => none
+  }
+
+  Forecast { slot, stock, rate: Rate { parts: u64(parts), per: @window }, empty_at }
+}
+
+// A stop's time and margin, or a shortfall.
+type Outcome = restocked(Moment, Duration?) | short(Shortfall)
+
+fn Shift.outcomes(self, forecast: Forecast) -> List<Outcome> {
+  if forecast.stock == :two_bins { return [] }
+  arrives = moment(@now) + @walk + forecast.slot.unloading
+  empty_at = forecast.empty_at else return [:restocked(arrives, none)]
+  if arrives < empty_at { return [:restocked(arrives, empty_at - arrives)] }
+
+  var minutes = 1
+  while empty_at + 1m * minutes < arrives { minutes += 1 }
+  [:short(:minutes(minutes))]
+}
+
+fn outcomes_in(plan: Plan, id: Str) -> List<Outcome> {
+  stops = plan.timetables.flat_map(timetable => timetable.loops.flat_map(lap => lap.stops))
+  stops
+      .filter(stop => stop.slot == id)
+      .map(stop => Outcome.restocked(stop.restocked_at, stop.margin))
+    + plan.unsaveable.filter(lost => lost.slot == id).map(lost => Outcome.short(lost.shortfall))
+}
+
+fn check_shift(seed: Int) {
+  shift = random_shift(seed)
+  plan = shift.plan()
+  forecasts = shift.slots.map(slot => shift.forecast(slot))
+  expect (seed, plan.forecasts) == (seed, forecasts)
+  for forecast in forecasts {
+    expect (seed, outcomes_in(plan, forecast.slot.id)) == (seed, shift.outcomes(forecast))
+  }
+
+  unknown = slot_ids.filter(id => {
+    shift.lines.any(line => line.slot == id) and not shift.slots.any(slot => slot.id == id)
+  })
+
+  expect (seed, plan.unknown_slots) == (seed, unknown)
+  expect plan.unfinished_logs.is_empty()
+}
+
+test "the plan is the one that the lines of the logs call for" {
+  for seed in 0..1000 { check_shift(seed) }
+}
+
+// `stet test --for` keeps this one looking at new shifts.
+test "so is the plan for a shift with any other seed" (seed: Int) { check_shift(seed) }
