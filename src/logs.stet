@@ -37,15 +37,18 @@ data Row { time: Text, slot: Text, quantity: u32?, event: Kind }
 Row is csv.Csv
 
 pub fn read_folder(folder: Path) -> Logs fails LogProblem {
-  var logs = Logs {}
+  var logs = Logs {}, has_logs = false
   {
-    names = io.list_names(folder).filter(is_log)
-    if names.is_empty() { fail LogProblem.no_logs }
-    for name in names { logs.add_file(name, io.read("{folder}/{name}")) }
+    for name in io.list_names(folder).filter(is_log) {
+      contents = io.read("{folder}/{name}") catch io.Error { reason: :is_folder, .. } { continue }
+      logs.add_file(name, contents)
+      has_logs = true
+    }
   } catch io.Error(e) {
     fail LogProblem.unreadable(e.path, "{e.reason}")
   }
 
+  if not has_logs { fail LogProblem.no_logs }
   logs
 }
 

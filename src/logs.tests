@@ -77,6 +77,12 @@ test "a folder that's missing or has no logs is refused" {
   expect read_folder("logs") fails :no_logs
 }
 
+test "a subfolder isn't a log, even if it's named like one" {
+  Fs.write_file("logs/{each("old", "old.csv")}/a.csv", header + "1970-01-01T00:00:01Z,A1,,empty\n")
+  expect read_folder("logs") fails :no_logs
+  expect read_one(header + "1970-01-01T00:00:01Z,B2,,empty\n").events.keys() == ["B2"]
+}
+
 test "a log that can't be read is refused, and not skipped" {
   Fs.write_file("logs/a.csv", header)
   Fs.write_file("logs/b.csv", header)
