@@ -26,6 +26,7 @@ SPEC.md leaves these open. Each says what the library does for now.
 - A shortfall is measured to the soonest delivery that keeps the more urgent slots on time. It's rounded up, and a bin that would come just as the slot empties is 1 minute short.
 - Loops leave as early as they can, and no safety margin is kept: a stop may be only just in time.
 - A route may pass a slot more than once, and routes may share slots. A runner has one route.
-- A log's columns are found by name, others are ignored, and cells are trimmed. Only a pick's quantity is used.
+- A log's four columns are found by name, others are ignored, and cells are trimmed. A log that isn't empty needs that header, and its lines end in LF or CR LF.
+- Only a pick's quantity is used, but any line's has to be blank or a count.
 - A last line with no line ending counts if it reads as an event. With `event` as the last column, a partly written one never does.
 - Hidden files and subfolders aren't read, and `.csv` may be in any case. A folder with no logs, or a log that links out of the folder, fails the call.

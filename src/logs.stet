@@ -36,6 +36,8 @@ type Kind = pick | empty | refill
 data Row { time: Text, slot: Text, quantity: u32?, event: Kind }
 Row is csv.Csv
 
+const columns: List<Text> = ["time", "slot", "quantity", "event"]
+
 pub fn read_folder(folder: Path) -> Logs fails LogProblem {
   var logs = Logs {}, has_logs = false
   {
@@ -65,9 +67,10 @@ fn is_log(name: Str) -> Bool {
 
 fn Logs.add_file(edit self, name: Str, contents: [u8]) fails LogProblem {
   entries = parse(name, contents) catch problem {
-    // A last line with no line ending may be in the middle of being written.
+    // A last line with no line ending may be in the middle of being written, even between its CR
+    // and its LF. Any earlier CR means that there's more than one line to lose.
     finished = if contents.find_last('\n') is some(at) { at + 1 } else { 0 }
-    if finished == contents.size { fail problem }
+    if finished == contents.size or contents[finished..contents.size - 1].has('\r') { fail problem }
     @unfinished.push(name)
     parse(name, contents[..finished])
   }
@@ -85,6 +88,10 @@ fn parse(file: Str, contents: [u8]) -> List<(Text, Event)> fails LogProblem {
   var entries = List<(Text, Event)>()
   {
     var reader = csv.named_reader(text, ',')
+    if missing_column(reader.names) is some(column) {
+      fail LogProblem.bad_line(file, reader.line, "the header has no {column} column")
+    }
+
     while reader.next() {
       row = reader.decode<Row>(csv.RecordOptions { trim_cells: true })
       entries.push((row.slot, row.to_event(file, reader.line)))
@@ -98,6 +105,13 @@ fn parse(file: Str, contents: [u8]) -> List<(Text, Event)> fails LogProblem {
   }
 
   entries
+}
+
+// Decoding a row checks this too, but a log whose only line is an event has no row after that
+// "header". An empty log has no header yet, and lacks nothing.
+fn missing_column(header: [Text]) -> Text? {
+  if header.is_empty() { return none }
+  columns.first_where(column => not header.any(name => name.trim() == column))
 }
 
 fn Row.to_event(self, file: Str, line: Int) -> Event fails LogProblem {

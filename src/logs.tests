@@ -41,6 +41,7 @@ test "a bad line is refused, with its file and number" {
     "1970-01-01T00:00:01Z,A1,,pick",
     "1970-01-01T00:00:01Z,A1,-1,pick",
     "1970-01-01T00:00:01Z,A1,4294967296,pick",
+    "1970-01-01T00:00:01Z,A1,-,empty",
     "1970-01-01T00:00:01Z,A1,,emtpy",
     "1970-01-01T00:00:01Z,A1",
   )
@@ -50,6 +51,27 @@ test "a bad line is refused, with its file and number" {
     3,
     _,
   )
+}
+
+test "a log with no header is refused, even if it has just one line" {
+  card = "1970-01-01T00:00:01Z,A1,,empty\n"
+  expect read_one(card.repeat(each(1, 2))) fails :bad_line(
+    "line.csv",
+    1,
+    "the header has no time column",
+  )
+}
+
+test "a header needs every column, and may have spaces around them" {
+  expect read_one("time,slot,event\n") fails :bad_line(_, 1, "the header has no quantity column")
+  logs = read_one("time, slot,\tquantity , event\n1970-01-01T00:00:01Z, A1 , , empty\n")
+  expect logs.events == Map.of_pairs([("A1", [event(1, :empty)])])
+}
+
+test "lines that end in CR alone are refused, and not left out as one unfinished line" {
+  cards = "1970-01-01T00:00:01Z,A1,,empty\r1970-01-01T00:00:02Z,B2,,empty" + each("", "\r")
+  expect read_one(header.replace("\n", "\r") + cards) fails :bad_line("line.csv", 1, _)
+  expect read_one(header + cards) fails :bad_line("line.csv", 2, _)
 }
 
 test "a line that isn't UTF-8 is refused" {
@@ -68,6 +90,8 @@ test "a log that's cut off anywhere gives just the events that were written in f
 
 test "a log whose last line was left out is named" {
   expect read_one(header + "1970-01-01T00:00:01Z,A1,,emp").unfinished == ["line.csv"]
+  expect read_one(header + "1970-01-01T00:00:01Z,A1,,empty\r").unfinished == ["line.csv"]
+  expect read_one("time,sl").unfinished == ["line.csv"]
   expect read_one(header + "1970-01-01T00:00:01Z,A1,,empty").unfinished.is_empty()
 }
 
