@@ -3,7 +3,7 @@
 
 import random
 import /src/forecast { Forecast, Rate, Slot }
-import /src/planner { Unsaveable, assign }
+import /src/planner { Shortfall, Unsaveable, assign }
 import /src/routes { Place, Route, Travel, time_routes }
 import /src/timetable { Timetable }
 
@@ -11,13 +11,17 @@ const now = Moment.epoch()
 
 // A slot's id is its index. `reach` is the walk to it from the place before it on any route.
 data Rack { is_due: Bool, lasts: Int?, unloading: Int, reach: Int }
-data Runner { cart_bins: Int, free_at: Int, loading: Int, path: List<Int> }
+
+// A runner's id is their index too. `slowness` multiplies each of their walks.
+data Runner { cart_bins: Int, free_at: Int, loading: Int, path: List<Int>, slowness: Int = 1 }
 data Market { racks: List<Rack>, runners: List<Runner>, walk_home: Int }
 
+fn index_of(id: Str) -> Int { id.to_int() else panic("an id is an index") }
+
 Market is Travel {
-  fn time(self, _runner: Str, _from: Place, to: Place) -> Duration {
-    :slot(id) = to else return 1m * @walk_home
-    1m * @racks[id.to_int() else panic("an id is an index")].reach
+  fn time(self, runner: Str, _from: Place, to: Place) -> Duration {
+    walk = if to is :slot(id) { @racks[index_of(id)].reach } else { @walk_home }
+    1m * walk * @runners[index_of(runner)].slowness
   }
 }
 
@@ -40,6 +44,36 @@ fn random_market(seed: Int, size: Int) -> Market {
   Market { racks, runners, walk_home: rng.below(4) }
 }
 
+// A few racks are slow to unload and some runners are slow to walk, so it often pays to move a
+// slot.
+fn uneven_market(seed: Int, size: Int) -> Market {
+  var rng = random.new(seed)
+  (longest_life, heaviest, farthest) = (size * (1 + rng.below(10)), rng.below(20), rng.below(3))
+  racks = List.filled_by(size, _ => Rack {
+    is_due: true,
+    lasts: rng.below(longest_life),
+    unloading: rng.below(2 + if rng.below(3) == 0 { heaviest } else { 0 }),
+    reach: rng.below(1 + farthest),
+  })
+
+  runners = List.filled_by(1 + rng.below(3), _ => {
+    var path = List.filled_by(size, index => Int(index)).filter(_ => rng.below(4) > 0)
+    rng.shuffle(edit path)
+    (cart_bins, free_at) = (1 + rng.below(4), rng.below(6) - 2)
+    Runner { cart_bins, free_at, loading: rng.below(2), path, slowness: 1 + rng.below(2) }
+  })
+
+  Market { racks, runners, walk_home: rng.below(4) }
+}
+
+// Runs a check on 2,000 markets of each kind. It's given the seed to report.
+fn each_market(check: fn(Int, Market)) {
+  for seed in 0..2000 {
+    check(seed, random_market(seed, 1 + seed % 12))
+    check(seed, uneven_market(seed, 1 + seed % 12))
+  }
+}
+
 fn Market.plan(self) -> (List<Timetable>, List<Unsaveable>) {
   forecasts = List.filled_by(@racks.size, index => Forecast {
     slot: Slot { id: "{index}", bin_size: 1, unloading: 1m * @racks[index].unloading },
@@ -49,7 +83,7 @@ fn Market.plan(self) -> (List<Timetable>, List<Unsaveable>) {
   })
 
   laps = List.filled_by(@runners.size, index => Route {
-    runner: "runner {index}",
+    runner: "{index}",
     cart_bins: u32(@runners[index].cart_bins),
     at_dock: now + 1m * @runners[index].free_at,
     loading: 1m * @runners[index].loading,
@@ -73,13 +107,13 @@ fn Market.walk(self, runner: Runner, loads: [List<Int>]) -> List<Walked> {
     departs = clock
     var stops = List<(Int, Int)>()
     for rack in runner.path {
-      clock += @racks[rack].reach
+      clock += @racks[rack].reach * runner.slowness
       if not load.has(rack) { continue }
       clock += @racks[rack].unloading
       stops.push((rack, clock))
     }
 
-    clock += @walk_home
+    clock += @walk_home * runner.slowness
     walked.push(Walked { departs, stops, returns: clock })
   }
 
@@ -147,8 +181,7 @@ fn check_times(market: Market, runner: Runner, timetable: Timetable, loads: [Lis
 }
 
 test "a plan can be walked as it's written, and accounts for each slot" {
-  for seed in 0..2000 {
-    market = random_market(seed, 1 + seed % 12)
+  each_market((_, market) => {
     (timetables, unsaveable) = market.plan()
     loads = loads_of(timetables)
     for who, runner in market.runners { check_times(market, runner, timetables[who], loads[who]) }
@@ -157,17 +190,16 @@ test "a plan can be walked as it's written, and accounts for each slot" {
     for index, rack in market.racks {
       expect listed.count(other => other == index) == if rack.is_due { 1 } else { 0 }
     }
-  }
+  })
 }
 
 test "no unsaveable slot could be added to the plan" {
-  for seed in 0..2000 {
-    market = random_market(seed, 1 + seed % 12)
+  each_market((seed, market) => {
     (timetables, unsaveable) = market.plan()
     for lost in unsaveable {
       expect (seed, market.ways_to_add(loads_of(timetables), lost.slot_index)) == (seed, [])
     }
-  }
+  })
 }
 
 // When each runner who passes a rack would restock it, on a loop of its own after these loads.
@@ -181,8 +213,7 @@ fn Market.trips_alone(self, loads: Loads, rack: Int) -> List<Int> {
 }
 
 test "a shortfall is between going there first and going there after everything else" {
-  for seed in 0..2000 {
-    market = random_market(seed, 1 + seed % 12)
+  each_market((_, market) => {
     (timetables, unsaveable) = market.plan()
     for lost in unsaveable {
       soonest =
@@ -196,7 +227,55 @@ test "a shortfall is between going there first and going there after everything 
         else => { expect soonest is none and lost.shortfall == :no_route }
       }
     }
+  })
+}
+
+// The latest that any cart could leave the dock with just this rack's bin, and then the rack's
+// place in the list. The smaller is the more urgent. A rack that has no such time is the least
+// urgent.
+fn Market.urgency(self, rack: Int) -> (Int, Int) {
+  trips = @runners.map(runner => @walk(runner, [[rack]])[0])
+  quickest = trips.flat_map(trip => trip.stops.map(((_, at)) => at - trip.departs)).min()
+  match (@racks[rack].lasts, quickest) {
+    (some(lasts), some(time)) => (lasts - time, rack)
+    else => (Int.max_value(), rack)
   }
+}
+
+// The soonest that a rack could be restocked, late or not, with the more urgent racks on time.
+// Their loops come from the planner, and every way to fit this one in among them is tried here.
+fn Market.soonest_delivery(self, rack: Int) -> Int? {
+  var ahead = copy self
+  for index, edit other in ahead.racks {
+    if @urgency(index) >= @urgency(rack) { other.is_due = false }
+  }
+
+  ahead.racks[rack].lasts = none
+  var times = List<Int>()
+  for way in ahead.ways_to_add(loads_of(ahead.plan().0), rack) {
+    for who, runner in @runners {
+      for (served, at) in @walk(runner, way[who]).flat_map(lap => lap.stops) {
+        if served == rack { times.push(at) }
+      }
+    }
+  }
+
+  times.min()
+}
+
+test "a shortfall is the wait for the soonest delivery that keeps more urgent slots on time" {
+  each_market((seed, market) => {
+    for lost in market.plan().1 {
+      rack = lost.slot_index
+      expected: Shortfall = match (market.soonest_delivery(rack), market.racks[rack].lasts) {
+        (some(at), some(lasts)) if at >= lasts => :minutes(max(at - lasts, 1))
+        (some(_), _) => panic("seed {seed} gave up on a slot that could be served in time")
+        (none, _) => :no_route
+      }
+
+      expect (seed, rack, lost.shortfall) == (seed, rack, expected)
+    }
+  })
 }
 
 test "few plans give up on more slots than the best possible plan" {
