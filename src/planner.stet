@@ -91,7 +91,13 @@ pub fn assign(forecasts: [Forecast], courses: [Course]) -> (List<Timetable>, Lis
         == due[..done].count(index => index == slot)
     }
 
-    if planner.place(slot_index) or planner.place_by_moving_another(slot_index) { continue }
+    if planner.place(slot_index) { continue }
+    if planner.place_by_moving_another(slot_index) {
+      // The slot that moved may have been what held up one that was given up on.
+      unsaveable = planner.reconsider(unsaveable)
+      continue
+    }
+
     unsaveable.push(Unsaveable {
       slot: forecasts[slot_index].slot.id,
       slot_index,
@@ -204,6 +210,16 @@ fn Planner.place_by_moving_another(edit self, slot_index: Size) -> Bool {
   }
 
   false
+}
+
+// Places each of these slots that there's now room for, in order, and returns the rest.
+fn Planner.reconsider(edit self, take unsaveable: List<Unsaveable>) -> List<Unsaveable> {
+  var rest = List<Unsaveable>()
+  for lost in take unsaveable {
+    if not @place(lost.slot_index) { rest.push(lost) }
+  }
+
+  rest
 }
 
 // Tries the choice in place of each job on one of its runner's trips.

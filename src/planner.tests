@@ -77,6 +77,19 @@ test "a slot that's slow to unload waits a loop, if that saves one further along
     == ["Ann 0: light@3", "Ann 4: heavy@15"]
 }
 
+fn unloaded_in(unloading: Duration, id: Str, lasts: Duration) -> Forecast {
+  Forecast { ..due(id, lasts), slot: Slot { id, bin_size: 1, unloading } }
+}
+
+test "a slot that was given up on is served, if a later move makes room for it" {
+  // B's turn comes while D is holding up the first loop. Then A takes D's place there.
+  forecasts = [unloaded_in(0s, "A", 7m), due("B", 7m), due("C", 2m), unloaded_in(5m, "D", 9m)]
+  ids = forecasts.map(forecast => forecast.slot.id)
+  with Travel = FakeFloor { legs: Map.of(ids, id => (routes.Place.slot(id), 0s)) } {
+    expect outline(forecasts, [route("Ann", 2, ids)]) == ["Ann 0: A@0 C@1", "Ann 2: B@3 D@8"]
+  }
+}
+
 test "a route that passes a slot twice serves it once, on the way back if need be" {
   expect outline([due("A", 1h), due("B", 3m + 1s)], [route("Ann", 5, ["A", "B", "A"])])
     == ["Ann 0: B@3 A@5"]
