@@ -216,10 +216,20 @@ fn Planner.place_by_moving_another(edit self, slot_index: Size) -> Bool {
 fn Planner.reconsider(edit self, take unsaveable: List<Unsaveable>) -> List<Unsaveable> {
   var rest = List<Unsaveable>()
   for lost in take unsaveable {
-    if not @place(lost.slot_index) { rest.push(lost) }
+    if not (@place(lost.slot_index) or @place_ahead(lost.slot_index)) { rest.push(lost) }
   }
 
   rest
+}
+
+// Gives a slot a trip of its own, ahead of trips that can wait. On a slot's own turn there's no
+// need to try that, since all that's been planned is more urgent, and a move would do as well.
+fn Planner.place_ahead(edit self, slot_index: Size) -> Bool {
+  for choice in @choices[slot_index] {
+    if @schedules[choice.runner].squeeze_in(choice.job) { return true }
+  }
+
+  false
 }
 
 // Tries the choice in place of each job on one of its runner's trips.

@@ -90,6 +90,22 @@ test "a slot that was given up on is served, if a later move makes room for it" 
   }
 }
 
+test "a slot that was given up on gets a loop ahead of the others, if only that's in time" {
+  // B's turn comes while Ann has both heavy slots. Then A takes the shared one's place.
+  forecasts = [
+    unloaded_in(6m, "shared", 14m),
+    unloaded_in(15m, "heavy", 22m),
+    unloaded_in(0s, "A", 21m),
+    unloaded_in(0s, "B", 12m),
+  ]
+
+  ids = forecasts.map(forecast => forecast.slot.id)
+  with Travel = FakeFloor { legs: Map.of(ids, id => (routes.Place.slot(id), 0s)) } {
+    expect outline(forecasts, [route("Ann", 2, ids), route("Bob", 2, ["shared"])])
+      == ["Ann 0: B@0", "Ann 1: heavy@16 A@16", "Bob 0: shared@6"]
+  }
+}
+
 test "a route that passes a slot twice serves it once, on the way back if need be" {
   expect outline([due("A", 1h), due("B", 3m + 1s)], [route("Ann", 5, ["A", "B", "A"])])
     == ["Ann 0: B@3 A@5"]

@@ -112,6 +112,27 @@ pub fn Schedule.put(edit self, index: Size, take trip: Trip) {
   if index == @trips.size { @trips.push(trip) } else { @trips[index] = trip }
 }
 
+// Gives the job a new trip ahead of one of the others, as early as leaves nothing late. Returns
+// false if there's no such place.
+pub fn Schedule.squeeze_in(edit self, job: Job) -> Bool {
+  trip = Trip([job])
+  index = @gap_for(trip) else return false
+  @trips.insert(index, trip)
+  true
+}
+
+// The first index where the trip would be in time, and every trip from there on could wait for it.
+fn Schedule.gap_for(self, trip: Trip) -> Size? {
+  var gap: Size? = none, departs = @course.first_departure
+  for index, existing in @trips {
+    if gap is none and departs < trip.leave_before { gap = index }
+    if departs + @turnaround(trip) >= existing.leave_before { gap = none }
+    departs += @turnaround(existing)
+  }
+
+  gap
+}
+
 // The time from this trip's departure to the next one's.
 pub fn Schedule.turnaround(self, trip: Trip) -> Int {
   @course.lap + trip.unloading + @course.route.loading.micros()

@@ -51,3 +51,18 @@ test "a job doesn't join a trip if its unloading would make a later trip late" {
   schedule = schedule_with(2, [job_at(3, 36), job_at(1, 121)])
   expect schedule.offer(job_at(4, 999)) == (1, 155)
 }
+
+// The positions that each trip serves, once a job at position 3 has been squeezed in.
+fn squeezed(first_deadline: Int, second_deadline: Int, own_deadline: Int) -> List<Size>? {
+  var schedule = schedule_with(1, [job_at(1, first_deadline), job_at(2, second_deadline)])
+  if not schedule.squeeze_in(job_at(3, own_deadline)) { return none }
+  schedule.trips.map(trip => trip.jobs[0].position)
+}
+
+// Each trip puts off those after it by 105, and the first two are done at 15 and 130 without it.
+test "a job is squeezed in ahead of the first trips that can all wait for it" {
+  expect squeezed(121, 236, 36) == [3, 1, 2]
+  expect squeezed(120, 236, 141) == [1, 3, 2]
+  expect squeezed(120, 236, 140) is none
+  expect squeezed(121, 235, 999) is none
+}

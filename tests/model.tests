@@ -66,12 +66,18 @@ fn uneven_market(seed: Int, size: Int) -> Market {
   Market { racks, runners, walk_home: rng.below(4) }
 }
 
-// Runs a check on 2,000 markets of each kind. It's given the seed to report.
+// In these uneven markets, a move makes room for a slot whose turn has passed. That's so rare that
+// they came from a search of eight million.
+const rare_seeds = [15_284, 185_267, 347_987, 767_795, 3_415_085, 4_448_000, 6_045_367, 6_210_693]
+
+// Runs a check on 2,000 markets of each kind, and the rare ones. It's given the seed to report.
 fn each_market(check: fn(Int, Market)) {
   for seed in 0..2000 {
     check(seed, random_market(seed, 1 + seed % 12))
     check(seed, uneven_market(seed, 1 + seed % 12))
   }
+
+  for seed in rare_seeds { check(seed, uneven_market(seed, 6 + seed % 12)) }
 }
 
 fn Market.plan(self) -> (List<Timetable>, List<Unsaveable>) {
