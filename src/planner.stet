@@ -52,17 +52,19 @@ spec fn Planner.offers(self, runner: Int, job: Job) -> Bool {
 
 spec fn Planner.visits(self, slot: Int) -> Int { @schedules.sum(schedule => schedule.visits(slot)) }
 
-// It's the earlier planner with one more bin for this slot, and as many as before for every other.
-spec fn Planner.adds(self, earlier: Planner, added: Int) -> Bool {
+// It's consistent, and has the earlier planner's choices and courses.
+spec fn Planner.follows(self, earlier: Planner) -> Bool {
   @is_consistent()
     and @choices == earlier.choices
     and @schedules.size == earlier.schedules.size
-    and (every runner, schedule in @schedules {
-      schedule.course == earlier.schedules[runner].course
-    })
-    and every slot: Int {
-      @visits(slot) == earlier.visits(slot) + if slot == added { 1 } else { 0 }
-    }
+    and every runner, schedule in @schedules { schedule.course == earlier.schedules[runner].course }
+}
+
+// It's the earlier planner with one more bin for this slot, and as many as before for every other.
+spec fn Planner.adds(self, earlier: Planner, added: Int) -> Bool {
+  @follows(earlier) and every slot: Int {
+    @visits(slot) == earlier.visits(slot) + if slot == added { 1 } else { 0 }
+  }
 }
 
 // Returns a timetable for each course, and the slots that are on none of them.
@@ -213,9 +215,22 @@ fn Planner.place_by_moving_another(edit self, slot_index: Size) -> Bool {
 }
 
 // Places each of these slots that there's now room for, in order, and returns the rest.
-fn Planner.reconsider(edit self, take unsaveable: List<Unsaveable>) -> List<Unsaveable> {
+fn Planner.reconsider(edit self, unsaveable: [Unsaveable]) -> List<Unsaveable> {
+  proved require @is_consistent() and every lost in unsaveable { lost.slot_index < @choices.size }
+  claim @follows(old self) and every lost in result { unsaveable.has(lost) }
+  claim every slot: Int {
+    @visits(slot) + result.count(lost => lost.slot_index == slot)
+      == (old self).visits(slot) + unsaveable.count(lost => lost.slot_index == slot)
+  }
+
   var rest = List<Unsaveable>()
-  for lost in take unsaveable {
+  for done, lost in unsaveable {
+    invariant @follows(old self) and every kept in rest { unsaveable.has(kept) }
+    invariant every slot: Int {
+      @visits(slot) + rest.count(kept => kept.slot_index == slot)
+        == (old self).visits(slot) + unsaveable[..done].count(kept => kept.slot_index == slot)
+    }
+
     if not (@place(lost.slot_index) or @place_ahead(lost.slot_index)) { rest.push(lost) }
   }
 
@@ -225,7 +240,12 @@ fn Planner.reconsider(edit self, take unsaveable: List<Unsaveable>) -> List<Unsa
 // Gives a slot a trip of its own, ahead of trips that can wait. On a slot's own turn there's no
 // need to try that, since all that's been planned is more urgent, and a move would do as well.
 fn Planner.place_ahead(edit self, slot_index: Size) -> Bool {
+  proved require @is_consistent() and slot_index < @choices.size
+  claim if result { @adds(old self, slot_index) } else { self == old self }
+
   for choice in @choices[slot_index] {
+    invariant self == old self
+
     if @schedules[choice.runner].squeeze_in(choice.job) { return true }
   }
 

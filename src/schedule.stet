@@ -1,5 +1,7 @@
 // One runner's trips, which follow each other with no wait but to load the cart.
 
+part lemmas/schedule
+
 import ./routes { Course }
 import ./trip { Job, Trip }
 
@@ -115,16 +117,41 @@ pub fn Schedule.put(edit self, index: Size, take trip: Trip) {
 // Gives the job a new trip ahead of one of the others, as early as leaves nothing late. Returns
 // false if there's no such place.
 pub fn Schedule.squeeze_in(edit self, job: Job) -> Bool {
+  claim if result { @adds_trip_for(old self, job) } else { self == old self }
+
   trip = Trip([job])
   index = @gap_for(trip) else return false
+  proof stays_workable(@course, @trips, index, trip)
   @trips.insert(index, trip)
   true
 }
 
+// It's the earlier schedule with one more trip, which has just this job.
+pub spec fn Schedule.adds_trip_for(self, earlier: Schedule, job: Job) -> Bool {
+  @course == earlier.course
+    and (every trip in @trips { trip.jobs == [job] or earlier.trips.has(trip) })
+    and every slot: Int { @visits(slot) == earlier.visits(slot) + job.visits(slot) }
+}
+
+// The trip would be in time at this index, and those from there to `until` could wait for it.
+spec fn has_gap(course: Course, trips: [Trip], index: Int, trip: Trip, until: Int) -> Bool {
+  delay = course.lap + trip.unloading + course.route.loading.micros()
+  0 <= index < until <= trips.size
+    and departure(course, trips, index) < trip.leave_before
+    and every later in index..until {
+      departure(course, trips, later) + delay < trips[later].leave_before
+    }
+}
+
 // The first index where the trip would be in time, and every trip from there on could wait for it.
 fn Schedule.gap_for(self, trip: Trip) -> Size? {
+  claim if result is some(at) { has_gap(@course, @trips, at, trip, @trips.size) }
+
   var gap: Size? = none, departs = @course.first_departure
   for index, existing in @trips {
+    invariant departs == departure(@course, @trips, index)
+    invariant if gap is some(at) { has_gap(@course, @trips, at, trip, index) }
+
     if gap is none and departs < trip.leave_before { gap = index }
     if departs + @turnaround(trip) >= existing.leave_before { gap = none }
     departs += @turnaround(existing)
