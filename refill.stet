@@ -41,6 +41,12 @@ export fn plan_refills(
     rules.lists_each_once(result.timetables, result.unsaveable, result.forecasts)
   }
 
+  claim if succeeds {
+    every lost in result.unsaveable {
+      (lost.shortfall is :no_route) == routes.all(route => not route.slots.has(lost.slot))
+    }
+  }
+
   // The walks are those that `time_routes` got from the caller during this call.
   claim if succeeds {
     result.timetables.size == routes.size and any time_routes returned timed {
@@ -48,6 +54,13 @@ export fn plan_refills(
         course.route == routes[index]
           and course.starts_when_free(now)
           and rules.is_sound(result.timetables[index], course, result.forecasts)
+          and every lost in result.unsaveable {
+            rules.is_out_of_reach(
+              result.forecasts[lost.slot_index],
+              result.timetables[index],
+              course,
+            )
+          }
       }
     }
   }

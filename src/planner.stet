@@ -1,9 +1,9 @@
 // Shares out the slots that need a bin among the runners, the most urgent first.
 
 import ./forecast { Forecast }
-import ./routes { Course }
+import ./routes { Course, Waypoint, have_unique_ids }
 import ./rules
-import ./schedule { Opening, Schedule }
+import ./schedule { Opening, Schedule, departs_after_all, departure }
 import ./timetable { Timetable, has_the_same_bins, keeps_the_rules }
 import ./trip { Job, no_deadline }
 
@@ -35,11 +35,13 @@ type Planner { choices: List<List<Choice>>, schedules: List<Schedule> }
 spec fn Planner.is_consistent(self) -> Bool {
   (every slot, list in @choices {
     every choice in list {
-      choice.job.slot_index == slot and choice.runner < @schedules.size
+      choice.job.slot_index == slot
+        and choice.job.unloading >= 0
+        and choice.runner < @schedules.size
     }
   })
     and every runner, schedule in @schedules {
-      every trip in schedule.trips {
+      schedule.course.lap >= 0 and every trip in schedule.trips {
         every job in trip.jobs { @offers(runner, job) }
       }
     }
@@ -67,17 +69,49 @@ spec fn Planner.adds(self, earlier: Planner, added: Int) -> Bool {
   }
 }
 
+// No runner is free any sooner than in the earlier planner.
+spec fn Planner.is_as_busy_as(self, earlier: Planner) -> Bool {
+  @schedules.size == earlier.schedules.size and every runner, schedule in @schedules {
+    schedule.free_at() >= earlier.schedules[runner].free_at()
+  }
+}
+
+// For each of these choices, a trip after the runner's others would be too late.
+spec fn Planner.is_too_busy_for(self, choices: [Choice]) -> Bool {
+  every choice in choices {
+    choice.runner < @schedules.size
+      and @schedules[choice.runner].free_at() >= choice.job.leave_before()
+  }
+}
+
+spec fn Planner.cannot_save(self, unsaveable: [Unsaveable]) -> Bool {
+  every lost in unsaveable {
+    lost.slot_index < @choices.size and @is_too_busy_for(@choices[lost.slot_index])
+  }
+}
+
 // Returns a timetable for each course, and the slots that are on none of them.
 pub fn assign(forecasts: [Forecast], courses: [Course]) -> (List<Timetable>, List<Unsaveable>) {
   proved require every course in courses {
     course.is_forward() and course.passes_its_slots(forecasts.map(forecast => forecast.slot))
   }
 
+  proved require have_unique_ids(forecasts.map(forecast => forecast.slot))
+
   claim result.0.size == courses.size and every runner, timetable in result.0 {
     rules.is_sound(timetable, courses[runner], forecasts)
   }
 
   claim rules.lists_each_once(result.0, result.1, forecasts)
+  claim every lost in result.1 {
+    every runner, timetable in result.0 {
+      rules.is_out_of_reach(forecasts[lost.slot_index], timetable, courses[runner])
+    }
+  }
+
+  claim every lost in result.1 {
+    (lost.shortfall is :no_route) == courses.all(course => not course.route.slots.has(lost.slot))
+  }
 
   var planner = Planner {
     choices: choices_by_slot(forecasts, courses),
@@ -91,6 +125,11 @@ pub fn assign(forecasts: [Forecast], courses: [Course]) -> (List<Timetable>, Lis
     invariant every slot: Int {
       planner.visits(slot) + unsaveable.count(lost => lost.slot_index == slot)
         == due[..done].count(index => index == slot)
+    }
+
+    invariant planner.cannot_save(unsaveable)
+    invariant every lost in unsaveable {
+      (lost.shortfall is :no_route) == planner.choices[lost.slot_index].is_empty()
     }
 
     if planner.place(slot_index) { continue }
@@ -124,6 +163,12 @@ pub fn assign(forecasts: [Forecast], courses: [Course]) -> (List<Timetable>, Lis
     }
   }
 
+  prove every schedule in planner.schedules {
+    schedule.free_at() == departure(schedule.course, schedule.trips, schedule.trips.size)
+  } by {
+    departs_after_all(schedule)
+  }
+
   (timetables, unsaveable)
 }
 
@@ -133,12 +178,17 @@ fn choices_by_slot(forecasts: [Forecast], courses: [Course]) -> List<List<Choice
   }
 
   claim are_real(result, forecasts, courses)
+  claim every runner, course in courses { offers_stops(result, runner, course.waypoints) }
 
   var choices = List.filled(forecasts.size, List<Choice>())
   for runner, course in courses {
     invariant are_real(choices, forecasts, courses)
+    invariant every done in 0..runner { offers_stops(choices, done, courses[done].waypoints) }
 
     for position, waypoint in course.waypoints {
+      invariant every done in 0..runner { offers_stops(choices, done, courses[done].waypoints) }
+      invariant offers_stops(choices, runner, course.waypoints[..position])
+
       forecast = forecasts[waypoint.slot_index]
       job = Job {
         slot_index: waypoint.slot_index,
@@ -153,6 +203,15 @@ fn choices_by_slot(forecasts: [Forecast], courses: [Course]) -> List<List<Choice
   }
 
   choices
+}
+
+// Each of these waypoints of a runner's is among the choices for its slot.
+spec fn offers_stops(choices: [List<Choice>], runner: Int, waypoints: [Waypoint]) -> Bool {
+  every position, waypoint in waypoints {
+    waypoint.slot_index < choices.size and any choice in choices[waypoint.slot_index] {
+      choice.runner == runner and choice.job.position == position
+    }
+  }
 }
 
 spec fn are_real(choices: [List<Choice>], forecasts: [Forecast], courses: [Course]) -> Bool {
@@ -191,6 +250,7 @@ fn last_departure(choices: [Choice]) -> Int {
 fn Planner.place(edit self, slot_index: Size) -> Bool {
   proved require @is_consistent() and slot_index < @choices.size
   claim if result { @adds(old self, slot_index) } else { self == old self }
+  claim if result { @is_as_busy_as(old self) } else { @is_too_busy_for(@choices[slot_index]) }
 
   offer = @soonest(@choices[slot_index]) else return false
   @schedules[offer.runner].put(offer.opening.index, offer.opening.trip)
@@ -218,6 +278,7 @@ fn Planner.place_by_moving_another(edit self, slot_index: Size) -> Bool {
 fn Planner.reconsider(edit self, unsaveable: [Unsaveable]) -> List<Unsaveable> {
   proved require @is_consistent() and every lost in unsaveable { lost.slot_index < @choices.size }
   claim @follows(old self) and every lost in result { unsaveable.has(lost) }
+  claim @cannot_save(result)
   claim every slot: Int {
     @visits(slot) + result.count(lost => lost.slot_index == slot)
       == (old self).visits(slot) + unsaveable.count(lost => lost.slot_index == slot)
@@ -226,6 +287,7 @@ fn Planner.reconsider(edit self, unsaveable: [Unsaveable]) -> List<Unsaveable> {
   var rest = List<Unsaveable>()
   for done, lost in unsaveable {
     invariant @follows(old self) and every kept in rest { unsaveable.has(kept) }
+    invariant @cannot_save(rest)
     invariant every slot: Int {
       @visits(slot) + rest.count(kept => kept.slot_index == slot)
         == (old self).visits(slot) + unsaveable[..done].count(kept => kept.slot_index == slot)
@@ -242,6 +304,7 @@ fn Planner.reconsider(edit self, unsaveable: [Unsaveable]) -> List<Unsaveable> {
 fn Planner.place_ahead(edit self, slot_index: Size) -> Bool {
   proved require @is_consistent() and slot_index < @choices.size
   claim if result { @adds(old self, slot_index) } else { self == old self }
+  claim @is_as_busy_as(old self)
 
   for choice in @choices[slot_index] {
     invariant self == old self
@@ -273,7 +336,7 @@ fn Planner.swap_into_trip(edit self, choice: Choice, index: Size) -> Bool {
 }
 
 fn Planner.soonest(self, choices: [Choice]) -> Offer? {
-  claim if result is some(offer) { @is_offer(offer, choices) }
+  claim if result is some(offer) { @is_offer(offer, choices) } else { @is_too_busy_for(choices) }
 
   var best: Offer? = none
   for choice in choices {
@@ -293,6 +356,8 @@ spec fn Planner.is_offer(self, offer: Offer, choices: [Choice]) -> Bool {
 
 // Measures a slot that couldn't be placed, by when it would be restocked if it had no deadline.
 fn Planner.shortfall(self, slot_index: Size) -> Shortfall {
+  claim (result is :no_route) == @choices[slot_index].is_empty()
+
   choices = @choices[slot_index]
   first = choices.first() else return :no_route
   patient =

@@ -65,6 +65,12 @@ pub data Course {
 // `walk` is the whole walk from the dock.
 pub data Waypoint { slot_index: Size, walk: Int }
 
+pub spec fn have_unique_ids(slots: [Slot]) -> Bool {
+  every later in 0..slots.size {
+    every earlier in 0..later { slots[earlier].id != slots[later].id }
+  }
+}
+
 pub spec fn Course.passes_its_slots(self, slots: [Slot]) -> Bool {
   @waypoints.size == @route.slots.size and every position, waypoint in @waypoints {
     waypoint.slot_index < slots.size and slots[waypoint.slot_index].id == @route.slots[position]
@@ -94,6 +100,7 @@ spec fn Route.has_at(self, position: Int, place: Place) -> Bool {
 
 pub fn time_routes(routes: [Route], slots: [Slot], now: Moment) -> List<Course>
     fails LayoutProblem {
+  claim if succeeds { have_unique_ids(slots) }
   claim if succeeds {
     result.size == routes.size and every index, course in result {
       course.route == routes[index]
@@ -112,6 +119,7 @@ pub fn time_routes(routes: [Route], slots: [Slot], now: Moment) -> List<Course>
   var slot_indexes = Map<Text, Size>()
   for index, slot in slots {
     invariant every id, at in slot_indexes { at < slots.size and slots[at].id == id }
+    invariant every at in 0..index { slot_indexes.get(slots[at].id) == at }
 
     if slot_indexes.has(slot.id) { fail :repeated_slot(slot.id) }
     slot_indexes[slot.id] = index

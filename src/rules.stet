@@ -1,6 +1,6 @@
 // What a plan promises, in terms of what the caller sees. Only claims use these.
 
-import ./forecast { Forecast }
+import ./forecast { Forecast, end_of_calendar }
 import ./planner { Unsaveable }
 import ./routes { Course }
 import ./timetable { Loop, Stop, Timetable }
@@ -83,6 +83,27 @@ pub spec fn lists_each_once(
           + unsaveable.count(lost => lost.slot_index == slot)
         == if forecast.stock is :two_bins { 0 } else { 1 }
     }
+}
+
+// No runner could restock an unsaveable slot in time by making one more loop. A slot that has no
+// empty time can wait until the calendar ends.
+pub spec fn is_out_of_reach(forecast: Forecast, timetable: Timetable, course: Course) -> Bool {
+  departs = if timetable.loops.last() is some(lap) {
+    lap.returns_at.micros() + course.route.loading.micros()
+  } else {
+    course.first_departure
+  }
+
+  every position, waypoint in course.waypoints {
+    restocked = departs + waypoint.walk + forecast.slot.unloading.micros()
+    if course.route.slots.get(position) == forecast.slot.id {
+      if forecast.empty_at is some(at) {
+        restocked >= at.micros()
+      } else {
+        restocked > end_of_calendar
+      }
+    }
+  }
 }
 
 // How many of a runner's stops are at the slot with this index.

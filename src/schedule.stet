@@ -23,6 +23,12 @@ pub spec fn departure(course: Course, trips: [Trip], index: Int) -> Int {
     + course.route.loading.micros()
 }
 
+// When one more trip could leave, after all of these.
+pub spec fn Schedule.free_at(self) -> Int {
+  @course.first_departure
+    + @trips.sum(trip => @course.lap + trip.unloading + @course.route.loading.micros())
+}
+
 pub spec fn Schedule.trips_with(self, index: Size, trip: Trip) -> [Trip] {
   if index < @trips.size { @trips.with_item_at(index, trip) } else { @trips + [trip] }
 }
@@ -42,6 +48,7 @@ pub spec fn Schedule.jobs_at(self, index: Size) -> [Job] {
 pub spec fn Schedule.is_opening(self, opening: Opening, job: Job) -> Bool {
   before = @jobs_at(opening.index)
   @can_take(opening.index, opening.trip)
+    and opening.trip.unloading == before.sum(other => other.unloading) + job.unloading
     and (every other in opening.trip.jobs { other == job or before.has(other) })
     and every slot: Int {
       opening.trip.visits(slot) == before.sum(other => other.visits(slot)) + job.visits(slot)
@@ -56,6 +63,7 @@ pub fn Schedule.new(course: Course) -> Schedule { Schedule { course, trips: [] }
 // Finds the first trip that can take the job with nothing late. That may be a new one at the end.
 pub fn Schedule.opening(self, job: Job) -> Opening? {
   claim if result is some(opening) { @is_opening(opening, job) }
+  claim if result is none { @free_at() >= job.leave_before() }
 
   var departs = @course.first_departure
   for index, existing in @trips {
@@ -71,6 +79,7 @@ pub fn Schedule.opening(self, job: Job) -> Opening? {
     departs += @turnaround(existing)
   }
 
+  proof departs_after_all(self)
   trip = Trip([job])
   if departs >= trip.leave_before { return none }
   prove every index in 0..=@trips.size {
@@ -111,6 +120,15 @@ pub fn Schedule.put(edit self, index: Size, take trip: Trip) {
         - (old self).jobs_at(index).sum(job => job.visits(slot))
   }
 
+  claim @free_at()
+    == (old self).free_at()
+      + (old trip).unloading
+      + if index < old @trips.size {
+        -(old @trips)[index].unloading
+      } else {
+        @course.lap + @course.route.loading.micros()
+      }
+
   if index == @trips.size { @trips.push(trip) } else { @trips[index] = trip }
 }
 
@@ -129,6 +147,8 @@ pub fn Schedule.squeeze_in(edit self, job: Job) -> Bool {
 // It's the earlier schedule with one more trip, which has just this job.
 pub spec fn Schedule.adds_trip_for(self, earlier: Schedule, job: Job) -> Bool {
   @course == earlier.course
+    and @free_at()
+      == earlier.free_at() + @course.lap + job.unloading + @course.route.loading.micros()
     and (every trip in @trips { trip.jobs == [job] or earlier.trips.has(trip) })
     and every slot: Int { @visits(slot) == earlier.visits(slot) + job.visits(slot) }
 }

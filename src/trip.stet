@@ -40,6 +40,9 @@ pub spec fn Job.is_real(self, course: Course, forecasts: [Forecast]) -> Bool {
     and @deadline == if forecast.empty_at is some(at) { at.micros() } else { no_deadline }
 }
 
+// With no other job on the cart, leaving the dock at this time or later would make it late.
+pub spec fn Job.leave_before(self) -> Int { min(no_deadline, @deadline - @walk - @unloading) }
+
 // How many bins it leaves at the slot with this index.
 pub spec fn Job.visits(self, slot: Int) -> Int {
   if @slot_index == slot { 1 } else { 0 }
@@ -50,6 +53,7 @@ pub spec fn Trip.visits(self, slot: Int) -> Int { @jobs.sum(job => job.visits(sl
 pub fn Trip.new(take jobs: List<Job>) -> Trip {
   proved require in_route_order(jobs)
   claim result.jobs == old jobs
+  claim if result.jobs is [only] { result.leave_before == only.leave_before() }
 
   var unloading = 0, leave_before = no_deadline
   for index, job in jobs {
@@ -64,7 +68,7 @@ pub fn Trip.new(take jobs: List<Job>) -> Trip {
 }
 
 pub fn Trip.adding(self, job: Job) -> Trip {
-  claim result.jobs.size == @jobs.size + 1
+  claim result.jobs.size == @jobs.size + 1 and result.unloading == @unloading + job.unloading
   claim every other in result.jobs { other == job or @jobs.has(other) }
   claim every slot: Int { result.visits(slot) == @visits(slot) + job.visits(slot) }
 

@@ -17,3 +17,15 @@ proof fn stays_workable(course: Course, trips: [Trip], index: Int, trip: Trip) {
     departure(course, longer, at + 1) == departure(course, trips, at) + delay
   }
 }
+
+pub proof fn departs_after_all(schedule: Schedule) {
+  claim schedule.free_at() == departure(schedule.course, schedule.trips, schedule.trips.size)
+
+  course = schedule.course
+  prove every size in 0..=schedule.trips.size {
+    departure(course, schedule.trips, size)
+      == course.first_departure + schedule.trips[..size].sum(
+        trip => course.lap + trip.unloading + course.route.loading.micros()
+      )
+  }
+}
