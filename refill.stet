@@ -2,6 +2,7 @@
 
 import system
 import ./src/forecast { Forecast, Slot, Window }
+import ./src/history
 import ./src/logs { LogProblem, read_folder }
 import ./src/planner { Unsaveable, assign }
 import ./src/routes { LayoutProblem, Route, time_routes }
@@ -34,6 +35,15 @@ export fn plan_refills(
     result.forecasts.size == slots.size and every index, forecast in result.forecasts {
       forecast.slot == slots[index]
         and forecast.empty_at == forecast.stock.empty_at(forecast.rate, now)
+    }
+  }
+
+  // Each stock and rate comes from that slot's events in the caller's folder, over their window.
+  claim if succeeds {
+    any read_folder(folder) returned read {
+      folder == system.any_path(log_folder) and every forecast in result.forecasts {
+        history.supports(read.events.get(forecast.slot.id) else [], forecast, now, window)
+      }
     }
   }
 

@@ -1,5 +1,7 @@
 // Works out, from what has happened at a slot, how fast it's being used and when it will be empty.
 
+import ./history
+
 // How many parts are in a bin that isn't empty.
 pub type Parts = u32 where it >= 1
 
@@ -50,13 +52,27 @@ pub data Forecast {
 // The events may be in any order. Those at the same time are applied in the order given.
 pub fn Forecast.new(slot: Slot, events: [Event], now: Moment, window: Window) -> Forecast {
   claim result.slot == slot
+  claim history.supports(events, result, now, window)
   claim result.empty_at == result.stock.empty_at(result.rate, now)
 
   var so_far = events.filter(event => event.at <= now)
+  spec unsorted = so_far
   so_far.sort_by_int(event => event.at.micros())
+  prove so_far == history.in_order(events, now) by {
+    stable_sorts_agree(
+      so_far,
+      history.in_order(events, now),
+      unsorted,
+      (a, b) => a.at.micros() < b.at.micros(),
+    )
+  }
 
   var stock = Stock.two_bins
-  for event in so_far { stock = stock.after(event, slot.bin_size) }
+  for done, event in so_far {
+    invariant history.tally(so_far[..done], slot.bin_size).shows(stock, slot.bin_size)
+
+    stock = stock.after(event, slot.bin_size)
+  }
 
   rate = recent_rate(so_far, now, window)
   Forecast { slot, stock, rate, empty_at: stock.empty_at(rate, now) }
@@ -78,6 +94,10 @@ fn Stock.after(self, event: Event, bin_size: Parts) -> Stock {
 }
 
 fn recent_rate(events: [Event], now: Moment, window: Window) -> Rate {
+  proved require every event in events { event.at <= now }
+  claim result.per == window
+  claim result.parts == history.picked_between(events, now.micros() - window.micros(), now.micros())
+
   var parts: u64 = 0
   for event in events {
     if event.change is :pick(picked) and now - event.at < window { parts += picked }
@@ -88,6 +108,7 @@ fn recent_rate(events: [Event], now: Moment, window: Window) -> Rate {
 
 // Rounds down to a microsecond. A time beyond the end of the calendar counts as never.
 pub fn Stock.empty_at(self, rate: Rate, now: Moment) -> Moment? {
+  claim if self is :two_bins { result is none }
   claim if self is :ran_out(at) { result == at }
 
   // It's the last microsecond by which no more than what's left has been used.

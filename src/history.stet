@@ -1,0 +1,52 @@
+// What a slot's events say about it. Only claims use these, and they share no code with a Forecast.
+
+import ./forecast { Event, Forecast, Stock }
+
+// The forecast's stock and rate are those that the events call for.
+pub spec fn supports(events: [Event], forecast: Forecast, now: Moment, window: Duration) -> Bool {
+  forecast.rate.per == window
+    and forecast.rate.parts == picked_between(events, now.micros() - window.micros(), now.micros())
+    and tally(in_order(events, now), forecast.slot.bin_size)
+      .shows(forecast.stock, forecast.slot.bin_size)
+}
+
+// The parts that were picked after one time, and up to and at another.
+pub spec fn picked_between(events: [Event], after: Int, until: Int) -> Int {
+  events.sum(event => if after < event.at.micros() <= until { picked(event) } else { 0 })
+}
+
+pub spec fn picked(event: Event) -> Int {
+  if event.change is :pick(parts) { parts } else { 0 }
+}
+
+// The events up to now, by their time. Those at the same time stay in the order given.
+pub spec fn in_order(events: [Event], now: Moment) -> [Event] {
+  events.filter(event => event.at <= now).sorted_by(event => event.at.micros())
+}
+
+// How many bins are empty, the parts taken since that changed, and when it did.
+pub spec data Tally { empty_bins: Int, taken: Int, since: Moment }
+
+pub spec fn tally(history: [Event], bin_size: Int) -> Tally {
+  claim 0 <= result.empty_bins <= 2 and result.taken >= 0
+
+  event = history.last() else return Tally { empty_bins: 0, taken: 0, since: Moment.epoch() }
+  before = tally(history[..history.size - 1], bin_size)
+  taken = before.taken + picked(event)
+  empty_bins = match event.change {
+    :empty => min(before.empty_bins + 1, 2)
+    :refill => max(before.empty_bins - 1, 0)
+    :pick(_) => if before.empty_bins == 1 and taken >= bin_size { 2 } else { before.empty_bins }
+  }
+
+  if empty_bins == before.empty_bins { return Tally { ..before, taken } }
+  Tally { empty_bins, taken: 0, since: event.at }
+}
+
+pub spec fn Tally.shows(self, stock: Stock, bin_size: Int) -> Bool {
+  match stock {
+    :two_bins => @empty_bins == 0
+    :second_bin(left) => @empty_bins == 1 and left == bin_size - @taken
+    :ran_out(at) => @empty_bins == 2 and at == @since
+  }
+}
