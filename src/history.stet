@@ -1,5 +1,7 @@
 // What a slot's events say about it. Only claims use these, and they share no code with a Forecast.
 
+part lemmas/history
+
 import ./forecast { Event, Forecast, Stock }
 
 // The forecast's stock and rate are those that the events call for.
@@ -49,4 +51,47 @@ pub spec fn Tally.shows(self, stock: Stock, bin_size: Int) -> Bool {
     :second_bin(left) => @empty_bins == 1 and left == bin_size - @taken
     :ran_out(at) => @empty_bins == 2 and at == @since
   }
+}
+
+// The rest is about the harm that a wrong stock would do. It doesn't depend on how `tally` counts.
+
+// Until a refill follows a card, the slot needs a bin, and is never thought to hold more than a
+// full one less what's been picked since.
+pub proof fn no_card_is_overlooked(
+  events: [Event],
+  forecast: Forecast,
+  now: Moment,
+  window: Duration,
+  card: Event,
+) {
+  require supports(events, forecast, now, window)
+  require events.has(card) and card.change is :empty and card.at <= now
+  require every event in events { not (event.change is :refill and card.at <= event.at <= now) }
+
+  claim forecast.stock is not :two_bins
+  claim if forecast.stock is :second_bin(left) {
+    left <= forecast.slot.bin_size - picked_between(events, card.at.micros(), now.micros())
+  }
+
+  history = in_order(events, now)
+  card_is_counted(history, forecast.slot.bin_size, card, now)
+  prove picked_between(history, card.at.micros(), now.micros())
+    == picked_between(events, card.at.micros(), now.micros())
+}
+
+// No bin is sent to a slot that hasn't had a card, and no slot has run out at a time that's to
+// come.
+pub proof fn no_need_is_invented(
+  events: [Event],
+  forecast: Forecast,
+  now: Moment,
+  window: Duration,
+) {
+  require supports(events, forecast, now, window)
+
+  claim forecast.stock is :two_bins
+    or any event in events { event.change is :empty and event.at <= now }
+  claim if forecast.stock is :ran_out(at) { at <= now }
+
+  empty_bins_have_causes(in_order(events, now), forecast.slot.bin_size, now)
 }
