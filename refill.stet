@@ -48,6 +48,20 @@ export fn plan_refills(
   }
 
   claim if succeeds {
+    any read_folder returned read {
+      result.unfinished_logs == read.unfinished and every id: Text {
+        result.unknown_slots.has(id) == (read.events.has(id) and slots.all(slot => slot.id != id))
+      }
+    }
+  }
+
+  claim if succeeds {
+    every index in 1..result.unknown_slots.size {
+      result.unknown_slots[index - 1] < result.unknown_slots[index]
+    }
+  }
+
+  claim if succeeds {
     rules.lists_each_once(result.timetables, result.unsaveable, result.forecasts)
   }
 

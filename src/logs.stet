@@ -38,10 +38,28 @@ Row is csv.Csv
 
 const columns: List<Text> = ["time", "slot", "quantity", "event"]
 
+// It has the earlier logs' events and then these, each under its own slot and in the same order.
+spec fn Logs.adds(self, earlier: Logs, entries: [(Text, Event)]) -> Bool {
+  every slot: Text {
+    added = entries.filter(entry => entry.0 == slot).map(entry => entry.1)
+    (@events.get(slot) else []) == (earlier.events.get(slot) else []) + added
+      and @events.has(slot) == (earlier.events.has(slot) or entries.any(entry => entry.0 == slot))
+  }
+}
+
+spec fn parsed(calls: [CallOf<parse>]) -> [(Text, Event)] {
+  calls.flat_map(call => call.result else [])
+}
+
 pub fn read_folder(folder: Path) -> Logs fails LogProblem {
+  // A slot has every event that was parsed for it, repeats too, in the order that they were read.
+  claim if succeeds { result.adds(Logs {}, parsed(parse.calls)) }
+
   var logs = Logs {}, has_logs = false
   {
     for name in io.list_names(folder).filter(is_log) {
+      invariant logs.adds(Logs {}, parsed(parse.calls))
+
       contents = io.read("{folder}/{name}") catch io.Error { reason: :is_folder, .. } { continue }
       logs.add_file(name, contents)
       has_logs = true
@@ -57,6 +75,11 @@ pub fn read_folder(folder: Path) -> Logs fails LogProblem {
 pub fn Logs.events_at(self, slot: Str) -> [Event] { @events.get(slot) else [] }
 
 pub fn Logs.slots_other_than(self, known: Set<Text>) -> List<Text> {
+  claim every index in 1..result.size { result[index - 1] < result[index] }
+  claim every slot: Text {
+    result.has(slot) == (@events.has(slot) and not known.has(slot))
+  }
+
   @events.keys().filter(slot => not known.has(slot)).sorted()
 }
 
@@ -66,6 +89,8 @@ fn is_log(name: Str) -> Bool {
 }
 
 fn Logs.add_file(edit self, name: Str, contents: [u8]) fails LogProblem {
+  claim if succeeds { @adds(old self, parsed(parse.calls)) }
+
   entries = parse(name, contents) catch problem {
     // A last line with no line ending may be in the middle of being written, even between its CR
     // and its LF. Any earlier CR means that there's more than one line to lose.
@@ -75,7 +100,11 @@ fn Logs.add_file(edit self, name: Str, contents: [u8]) fails LogProblem {
     parse(name, contents[..finished])
   }
 
-  for (slot, event) in entries { @events.get_or_insert(slot, []).push(event) }
+  for done, (slot, event) in entries {
+    invariant @adds(old self, entries[..done])
+
+    @events.get_or_insert(slot, []).push(event)
+  }
 }
 
 fn parse(file: Str, contents: [u8]) -> List<(Text, Event)> fails LogProblem {
