@@ -89,10 +89,21 @@ export fn plan_refills(
     }
   }
 
+  claim if succeeds {
+    result.timetables.size == routes.size and every index, timetable in result.timetables {
+      rules.is_still_to_come(timetable, routes[index], result.forecasts, now)
+    }
+  }
+
   courses = time_routes(routes, slots, now)
   logs = read_folder(system.any_path(log_folder))
   forecasts = slots.map(slot => Forecast(slot, logs.events_at(slot.id), now, window))
   (timetables, unsaveable) = assign(forecasts, courses)
+  prove every index, timetable in timetables {
+    rules.is_still_to_come(timetable, routes[index], forecasts, now)
+  } by {
+    rules.is_still_to_come_if_sound(timetable, courses[index], forecasts, now)
+  }
 
   Plan {
     timetables,

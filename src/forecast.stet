@@ -53,6 +53,7 @@ pub data Forecast {
 pub fn Forecast.new(slot: Slot, events: [Event], now: Moment, window: Window) -> Forecast {
   claim result.slot == slot
   claim history.supports(events, result, now, window)
+  claim if result.stock is :ran_out(at) { result.empty_at == at and at <= now }
   claim result.empty_at == result.stock.empty_at(result.rate, now)
 
   var so_far = events.filter(event => event.at <= now)
@@ -75,7 +76,9 @@ pub fn Forecast.new(slot: Slot, events: [Event], now: Moment, window: Window) ->
   }
 
   rate = recent_rate(so_far, now, window)
-  Forecast { slot, stock, rate, empty_at: stock.empty_at(rate, now) }
+  forecast = Forecast { slot, stock, rate, empty_at: stock.empty_at(rate, now) }
+  proof history.no_need_is_invented(events, forecast, now, window)
+  forecast
 }
 
 pub fn Forecast.needs_bin(self) -> Bool { @stock is not :two_bins }

@@ -1,8 +1,10 @@
 // What a plan promises, in terms of what the caller sees. Only claims use these.
 
+part lemmas/rules
+
 import ./forecast { Forecast, end_of_calendar }
 import ./planner { Unsaveable }
-import ./routes { Course }
+import ./routes { Course, Route }
 import ./timetable { Loop, Stop, Timetable }
 
 pub spec fn is_sound(timetable: Timetable, course: Course, forecasts: [Forecast]) -> Bool {
@@ -67,6 +69,21 @@ pub spec fn is_in_time(lap: Loop, forecasts: [Forecast]) -> Bool {
 pub spec fn runs_forward(lap: Loop) -> Bool {
   lap.departs_at <= lap.returns_at
     and every stop in lap.stops { lap.departs_at <= stop.restocked_at <= lap.returns_at }
+}
+
+// Nobody is sent out at a time that has passed, before they're at the dock, or to a slot that has
+// already run out.
+pub spec fn is_still_to_come(
+  timetable: Timetable,
+  route: Route,
+  forecasts: [Forecast],
+  now: Moment,
+) -> Bool {
+  every lap in timetable.loops {
+    lap.departs_at >= max(now, route.at_dock) and every stop in lap.stops {
+      stop.slot_index < forecasts.size and forecasts[stop.slot_index].stock is not :ran_out(_)
+    }
+  }
 }
 
 // Each slot whose first bin is empty has one stop or is listed once, and no other slot has either.
