@@ -18,7 +18,7 @@ test "each slot's events are gathered from every log, by file name and then by l
     header + "1970-01-01T00:00:03Z,A1,4,pick\n" + "1970-01-01T00:00:02Z,B2,,empty\n",
   )
   Fs.write_file("logs/.a.csv", "a draft\nof a log\n")
-  Fs.write_file("logs/notes.txt", "not\na log\n")
+  for name in ["notes.txt", "a.csv.bak", "to_csv"] { Fs.write_file("logs/{name}", "not\na log\n") }
 
   logs = read_folder("logs")
   expect logs.events
@@ -32,6 +32,12 @@ test "a spreadsheet's export is read, with its columns in any order" {
       + "pick,7,\"A,1\",1970-01-01T01:00:05+01:00, 0 \r\n\r\n"
   )
   expect logs.events == Map.of_pairs([("A,1", [event(5, :pick(0))])])
+}
+
+test "any time and quantity are read back exactly" (micros: u32, days: u16, parts: u32) {
+  at = Moment.epoch() + 24h * Int(days) + 1us * Int(micros)
+  expect read_one(header + "{at},A1,{parts},pick\n").events_at("A1")
+    == [Event { at, change: :pick(parts) }]
 }
 
 test "a bad line is refused, with its file and number" {
@@ -63,7 +69,9 @@ test "a log with no header is refused, even if it has just one line" {
 }
 
 test "a header needs every column, and may have spaces around them" {
-  expect read_one("time,slot,event\n") fails :bad_line(_, 1, "the header has no quantity column")
+  missing = each("time", "slot", "quantity", "event")
+  expect read_one(header.replace(missing, "other")) fails :bad_line(_, 1, reason)
+    and reason == "the header has no {missing} column"
   logs = read_one("time, slot,\tquantity , event\n1970-01-01T00:00:01Z, A1 , , empty\n")
   expect logs.events == Map.of_pairs([("A1", [event(1, :empty)])])
 }
@@ -95,6 +103,16 @@ test "a log whose last line was left out is named" {
   expect read_one(header + "1970-01-01T00:00:01Z,A1,,empty").unfinished.is_empty()
 }
 
+test "each unfinished log is named, and its whole lines are kept" {
+  for name in ["a.csv", "line.csv"] {
+    Fs.write_file("logs/{name}", header + "1970-01-01T00:00:01Z,A1,2,pick\n1970-")
+  }
+
+  logs = read_folder("logs")
+  expect logs.unfinished == ["a.csv", "line.csv"]
+  expect logs.events_at("A1") == [event(1, :pick(2)), event(1, :pick(2))]
+}
+
 test "a folder that's missing or has no logs is refused" {
   expect read_folder("logs") fails :unreadable("logs", _)
   Fs.write_file("logs/notes.txt", "")
@@ -116,4 +134,10 @@ test "a log that can't be read is refused, and not skipped" {
 
 test "any bytes are either read or refused" (bytes: List<u8>) {
   _ = read_one(concat([header, bytes])) catch :bad_line(_, _, _) {}
+}
+
+test "a problem's text says where to look" {
+  expect "{LogProblem.unreadable("logs", "it's busy")}" == "can't read logs: it's busy"
+  expect "{LogProblem.no_logs}" == "the folder has no .csv logs"
+  expect "{LogProblem.bad_line("a.csv", 3, "it's odd")}" == "a.csv, line 3: it's odd"
 }

@@ -84,9 +84,14 @@ fn unloaded_in(unloading: Duration, id: Str, lasts: Duration) -> Forecast {
 test "a slot that was given up on is served, if a later move makes room for it" {
   // B's turn comes while D is holding up the first loop. Then A takes D's place there.
   forecasts = [unloaded_in(0s, "A", 7m), due("B", 7m), due("C", 2m), unloaded_in(5m, "D", 9m)]
-  ids = forecasts.map(forecast => forecast.slot.id)
+  ids: List<Text> = ["A", "B", "E", "C", "D"]
   with Travel = FakeFloor { legs: Map.of(ids, id => (routes.Place.slot(id), 0s)) } {
-    expect outline(forecasts, [route("Ann", 2, ids)]) == ["Ann 0: A@0 C@1", "Ann 2: B@3 D@8"]
+    expect outline(forecasts, [route("Ann", 2, ["A", "B", "C", "D"])])
+      == ["Ann 0: A@0 C@1", "Ann 2: B@3 D@8"]
+
+    // There's room for just one, and the more urgent has it.
+    expect outline(forecasts + [due("E", 7m + 1s)], [route("Ann", 2, ids)])
+      == ["Ann 0: A@0 C@1", "Ann 2: B@3 D@8", "E minutes(1)"]
   }
 }
 

@@ -48,3 +48,22 @@ test "a route that would run off the calendar is refused" {
     ) fails :route_too_long("Ann")
   }
 }
+
+test "a route is accepted right up to the end of the calendar" {
+  // Each of the two loops is an hour of loading, three minutes of walking and one unloading.
+  last_start = Moment.epoch() + 1us * end_of_calendar - (1h + 3m + 30s) * 2
+  ann = Route { ..route("Ann", 1, ["A", "B"]), loading: 1h }
+
+  // The check leaves time to load once more, after the last loop.
+  expect time_routes([ann], shelf, last_start - 1h) succeeds
+  expect time_routes([ann], shelf, last_start - 1h + 1us) fails :route_too_long("Ann")
+}
+
+test "a problem's text says what to mend" {
+  expect "{LayoutProblem.repeated_slot("A")}" == "two slots have the id A"
+  expect "{LayoutProblem.repeated_runner("Ann")}" == "Ann has two routes"
+  expect "{LayoutProblem.unknown_slot("Ann", "A")}"
+    == "Ann's route passes A, which isn't in the slot list"
+  expect "{LayoutProblem.route_too_long("Ann")}"
+    == "Ann's route takes too long to put on a calendar"
+}
