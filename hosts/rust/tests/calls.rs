@@ -5,7 +5,7 @@ mod common;
 use common::{now, route, slot, EvenFloor, LogFolder, Outcome};
 use std::time::Duration;
 use stet_refill::stet::{BoxError, Error, ErrorKind, Micros};
-use stet_refill::{LayoutProblem, LogProblem, Place, PlanRefillsFailure, Slot, Travel};
+use stet_refill::{LayoutProblem, LogProblem, Place, PlanRefillsFailure, Route, Slot, Travel};
 
 const MINUTE_APART: EvenFloor = EvenFloor(Micros::from_secs(60));
 
@@ -46,6 +46,20 @@ fn a_plan_has_rust_times() {
 }
 
 #[test]
+fn the_window_sets_the_rate() {
+    let folder = folder_with_bolts("window");
+    // The one pick was ten minutes ago, which is just outside the shortest window.
+    for (minutes, parts, seconds_left) in [(10, 0, None), (15, 60, Some(600)), (60, 60, Some(2400))]
+    {
+        let window = Micros::from_secs(minutes * 60);
+        let plan = folder.plan_over(window, &[slot("bolts")], &[], &MINUTE_APART).unwrap();
+        let forecast = &plan.forecasts[0];
+        assert_eq!((forecast.rate.parts, forecast.rate.per), (parts, window));
+        assert_eq!(forecast.empty_at, seconds_left.map(|left| now() + Duration::from_secs(left)));
+    }
+}
+
+#[test]
 fn a_negative_travel_time_aborts_the_call_and_only_that_call() {
     let folder = folder_with_bolts("negative");
     assert_eq!(kind_of(plan_bolts(&folder, &EvenFloor(Micros(-1)))), ErrorKind::Aborted);
@@ -83,6 +97,15 @@ fn numbers_out_of_range_are_rejected() {
         let outcome = folder.plan(&slots, &[route("Ann", cart_bins, &slots)], &MINUTE_APART);
         assert_eq!(kind_of(outcome), ErrorKind::InvalidArgument);
     }
+
+    let slots = [slot("bolts")];
+    let ann = Route { loading: Micros(-1), ..route("Ann", 1, &slots) };
+    assert_eq!(kind_of(folder.plan(&slots, &[ann], &MINUTE_APART)), ErrorKind::InvalidArgument);
+
+    for window in [Micros(0), Micros(-1)] {
+        let outcome = folder.plan_over(window, &slots, &[], &MINUTE_APART);
+        assert_eq!(kind_of(outcome), ErrorKind::InvalidArgument);
+    }
 }
 
 #[test]
@@ -101,6 +124,14 @@ fn failures_say_what_to_mend() {
         error,
         Error::Failed(PlanRefillsFailure::LogProblem(LogProblem::BadLine { .. }))
     ));
+}
+
+#[test]
+fn a_subfolder_is_passed_over() {
+    let folder = folder_with_bolts("subfolder");
+    std::fs::create_dir(folder.0.join("old.csv")).unwrap();
+    folder.write("old.csv/line.csv", BOLTS_LOG);
+    assert_eq!(margin_of(plan_bolts(&folder, &MINUTE_APART)), Some(Micros::from_secs(1110)));
 }
 
 #[test]

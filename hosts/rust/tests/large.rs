@@ -6,7 +6,7 @@ use common::{route, slot, EvenFloor, LogFolder};
 use std::fmt::Write;
 use std::time::Instant;
 use stet_refill::stet::Micros;
-use stet_refill::{Route, Slot};
+use stet_refill::{Route, Slot, Stock};
 
 const SLOTS: usize = 5_000;
 
@@ -32,6 +32,12 @@ fn check_plan(name: &str, folder: &LogFolder, slots: &[Slot], routes: &[Route]) 
     let start = Instant::now();
     let plan = folder.plan(slots, routes, &EvenFloor(Micros::from_millis(500))).unwrap();
     println!("{name}: {} unsaveable, in {:.2?}", plan.unsaveable.len(), start.elapsed());
+
+    // Nine of each slot's picks are in the window, and none has followed its card.
+    for (index, slot) in slots.iter().enumerate() {
+        assert_eq!(plan.forecasts[index].rate.parts, 9 * (1 + index as u64 % 37));
+        assert_eq!(plan.forecasts[index].stock, Stock::SecondBin(slot.bin_size));
+    }
 
     let mut listed: Vec<_> = plan.unsaveable.iter().map(|lost| lost.slot_index).collect();
     for (timetable, route) in plan.timetables.iter().zip(routes) {

@@ -45,7 +45,17 @@ impl LogFolder {
     }
 
     pub fn plan(&self, slots: &[Slot], routes: &[Route], floor: &impl Travel) -> Outcome {
-        let (folder, window) = (self.0.to_str().unwrap(), Micros::from_secs(30 * 60));
+        self.plan_over(Micros::from_secs(30 * 60), slots, routes, floor)
+    }
+
+    pub fn plan_over(
+        &self,
+        window: Micros,
+        slots: &[Slot],
+        routes: &[Route],
+        floor: &impl Travel,
+    ) -> Outcome {
+        let folder = self.0.to_str().unwrap();
         stet::block_on(plan_refills(folder, slots, routes, now(), window, floor))
     }
 }
