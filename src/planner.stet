@@ -336,7 +336,8 @@ fn Planner.swap_into_trip(edit self, choice: Choice, index: Size) -> Bool {
 }
 
 fn Planner.soonest(self, choices: [Choice]) -> Offer? {
-  claim if result is some(offer) { @is_offer(offer, choices) } else { @is_too_busy_for(choices) }
+  claim if result is some(offer) { @is_offer(offer, choices) }
+  claim if result is none and @is_consistent() { @is_too_busy_for(choices) }
 
   var best: Offer? = none
   for choice in choices {

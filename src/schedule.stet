@@ -29,6 +29,11 @@ pub spec fn Schedule.free_at(self) -> Int {
     + @trips.sum(trip => @course.lap + trip.unloading + @course.route.loading.micros())
 }
 
+// No trip takes less than no time.
+pub spec fn Schedule.runs_forward(self) -> Bool {
+  @course.lap >= 0 and every trip in @trips { trip.unloading >= 0 }
+}
+
 pub spec fn Schedule.trips_with(self, index: Size, trip: Trip) -> [Trip] {
   if index < @trips.size { @trips.with_item_at(index, trip) } else { @trips + [trip] }
 }
@@ -63,12 +68,15 @@ pub fn Schedule.new(course: Course) -> Schedule { Schedule { course, trips: [] }
 // Finds the first trip that can take the job with nothing late. That may be a new one at the end.
 pub fn Schedule.opening(self, job: Job) -> Opening? {
   claim if result is some(opening) { @is_opening(opening, job) }
-  claim if result is none { @free_at() >= job.leave_before() }
+  claim if result is none and @runs_forward() { @free_at() >= job.leave_before() }
 
+  proof departs_after_all(self)
+  proof is_free_last(self)
   var departs = @course.first_departure
   for index, existing in @trips {
     invariant departs == departure(@course, @trips, index)
 
+    if job.is_late_from(departs) { return none }
     if existing.jobs.size < @course.route.cart_bins {
       trip = existing.adding(job)
       if @allows(index, trip) {
@@ -79,7 +87,6 @@ pub fn Schedule.opening(self, job: Job) -> Opening? {
     departs += @turnaround(existing)
   }
 
-  proof departs_after_all(self)
   trip = Trip([job])
   if departs >= trip.leave_before { return none }
   prove every index in 0..=@trips.size {
@@ -137,6 +144,7 @@ pub fn Schedule.put(edit self, index: Size, take trip: Trip) {
 pub fn Schedule.squeeze_in(edit self, job: Job) -> Bool {
   claim if result { @adds_trip_for(old self, job) } else { self == old self }
 
+  if job.is_late_from(@course.first_departure) { return false }
   trip = Trip([job])
   index = @gap_for(trip) else return false
   proof stays_workable(@course, @trips, index, trip)

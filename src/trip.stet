@@ -50,6 +50,9 @@ pub spec fn Job.visits(self, slot: Int) -> Int {
 
 pub spec fn Trip.visits(self, slot: Int) -> Int { @jobs.sum(job => job.visits(slot)) }
 
+// Whether it would be late on any trip that leaves at this time, or after it.
+pub fn Job.is_late_from(self, departs: Int) -> Bool { departs + @walk + @unloading >= @deadline }
+
 pub fn Trip.new(take jobs: List<Job>) -> Trip {
   proved require in_route_order(jobs)
   claim result.jobs == old jobs

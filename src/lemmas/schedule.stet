@@ -29,3 +29,12 @@ pub proof fn departs_after_all(schedule: Schedule) {
       )
   }
 }
+
+proof fn is_free_last(schedule: Schedule) {
+  claim if schedule.runs_forward() {
+    every index in 0..=schedule.trips.size {
+      departure(schedule.course, schedule.trips, index)
+        <= departure(schedule.course, schedule.trips, schedule.trips.size)
+    }
+  }
+}

@@ -72,3 +72,27 @@ fn a_large_plant_is_planned() {
     let routes: Vec<_> = (0..5).map(|n| route(&format!("R{n}"), 100, &slots)).collect();
     check_plan("5 runners who pass every slot", &folder, &slots, &routes);
 }
+
+/// Half of the slots have run out, and each of 1,200 others is saved by moving one to Bob's cart.
+#[test]
+fn many_moves_follow_many_lost_slots() {
+    let folder = LogFolder::new("moves");
+    let mut lines = String::new();
+    for index in 0..SLOTS {
+        let parts = if index < 2_400 { 50 } else { 100 };
+        writeln!(lines, "2027-01-07T07:59:00Z,S{index},,empty").unwrap();
+        writeln!(lines, "2027-01-07T07:59:00Z,S{index},{parts},pick").unwrap();
+    }
+    folder.write("line.csv", &lines);
+
+    let slots: Vec<_> =
+        (0..SLOTS).map(|n| Slot { unloading: Micros(0), ..slot(&format!("S{n}")) }).collect();
+    let ann = Route { loading: Micros(17_900_000), ..route("Ann", 12, &slots) };
+    let not_anns_own = [&slots[..1_200], &slots[2_400..]].concat();
+    let bob = Route { loading: Micros::from_secs(1_799), ..route("Bob", 1_200, &not_anns_own) };
+
+    let start = Instant::now();
+    let plan = folder.plan(&slots, &[ann, bob], &EvenFloor(Micros(0))).unwrap();
+    println!("1,200 moves: {} unsaveable, in {:.2?}", plan.unsaveable.len(), start.elapsed());
+    assert!(plan.unsaveable.iter().map(|lost| lost.slot_index).eq(2_400..SLOTS));
+}
