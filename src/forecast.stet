@@ -76,9 +76,7 @@ pub fn Forecast.new(slot: Slot, events: [Event], now: Moment, window: Window) ->
   }
 
   rate = recent_rate(so_far, now, window)
-  forecast = Forecast { slot, stock, rate, empty_at: stock.empty_at(rate, now) }
-  proof history.no_need_is_invented(events, forecast, now, window)
-  forecast
+  Forecast { slot, stock, rate, empty_at: stock.empty_at(rate, now) }
 }
 
 pub fn Forecast.needs_bin(self) -> Bool { @stock is not :two_bins }

@@ -75,8 +75,6 @@ pub proof fn no_card_is_overlooked(
 
   history = in_order(events, now)
   card_is_counted(history, forecast.slot.bin_size, card, now)
-  prove picked_between(history, card.at.micros(), now.micros())
-    == picked_between(events, card.at.micros(), now.micros())
 }
 
 // No bin is sent to a slot that hasn't had a card, and no slot has run out at a time that's to

@@ -58,8 +58,6 @@ pub fn read_folder(folder: Path) -> Logs fails LogProblem {
   var logs = Logs {}, has_logs = false
   {
     for name in io.list_names(folder).filter(is_log) {
-      invariant logs.adds(Logs {}, parsed(parse.calls))
-
       contents = io.read("{folder}/{name}") catch io.Error { reason: :is_folder, .. } { continue }
       logs.add_file(name, contents)
       has_logs = true

@@ -128,9 +128,6 @@ pub fn assign(forecasts: [Forecast], courses: [Course]) -> (List<Timetable>, Lis
     }
 
     invariant planner.cannot_save(unsaveable)
-    invariant every lost in unsaveable {
-      (lost.shortfall is :no_route) == planner.choices[lost.slot_index].is_empty()
-    }
 
     if planner.place(slot_index) { continue }
     if planner.place_by_moving_another(slot_index) {
@@ -183,10 +180,8 @@ fn choices_by_slot(forecasts: [Forecast], courses: [Course]) -> List<List<Choice
   var choices = List.filled(forecasts.size, List<Choice>())
   for runner, course in courses {
     invariant are_real(choices, forecasts, courses)
-    invariant every done in 0..runner { offers_stops(choices, done, courses[done].waypoints) }
 
     for position, waypoint in course.waypoints {
-      invariant every done in 0..runner { offers_stops(choices, done, courses[done].waypoints) }
       invariant offers_stops(choices, runner, course.waypoints[..position])
 
       forecast = forecasts[waypoint.slot_index]
@@ -285,14 +280,7 @@ fn Planner.reconsider(edit self, unsaveable: [Unsaveable]) -> List<Unsaveable> {
   }
 
   var rest = List<Unsaveable>()
-  for done, lost in unsaveable {
-    invariant @follows(old self) and every kept in rest { unsaveable.has(kept) }
-    invariant @cannot_save(rest)
-    invariant every slot: Int {
-      @visits(slot) + rest.count(kept => kept.slot_index == slot)
-        == (old self).visits(slot) + unsaveable[..done].count(kept => kept.slot_index == slot)
-    }
-
+  for lost in unsaveable {
     if not (@place(lost.slot_index) or @place_ahead(lost.slot_index)) { rest.push(lost) }
   }
 

@@ -71,9 +71,13 @@ pub fn Schedule.opening(self, job: Job) -> Opening? {
   claim if result is none and @runs_forward() { @free_at() >= job.leave_before() }
 
   proof departs_after_all(self)
+
+  // Once a trip leaves too late for the job, a new one at the end would too.
   proof is_free_last(self)
+
   var departs = @course.first_departure
   for index, existing in @trips {
+    // The loop adds up the same departures that `is_workable` is about.
     invariant departs == departure(@course, @trips, index)
 
     if job.is_late_from(departs) { return none }

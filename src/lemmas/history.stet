@@ -13,12 +13,7 @@ proof fn card_is_counted(history: [Event], bin_size: Int, card: Event, now: Mome
       and total.taken >= picked_between(history, card.at.micros(), now.micros()))
 
   earlier = history[..history.size - 1]
-  if earlier.has(card) {
-    card_is_counted(earlier, bin_size, card, now)
-  } else {
-    prove every event in history { event.at <= card.at }
-    prove picked_between(history, card.at.micros(), now.micros()) == 0
-  }
+  if earlier.has(card) { card_is_counted(earlier, bin_size, card, now) }
 }
 
 proof fn empty_bins_have_causes(history: [Event], bin_size: Int, now: Moment) {

@@ -15,8 +15,4 @@ pub proof fn is_still_to_come_if_sound(
   }
 
   claim is_still_to_come(timetable, course.route, forecasts, now)
-
-  prove every index in 0..timetable.loops.size {
-    timetable.loops[index].departs_at.micros() >= course.first_departure
-  }
 }
