@@ -23,7 +23,9 @@ SPEC.md leaves these open. Each says what the library does for now.
 - A slot that has run out is always unsaveable, and its shortfall counts from when it ran out.
 - A slot that needs a bin and has no recent picks has no empty time or margin. It's planned last.
 - A slot that needs a bin and is on no route is unsaveable, with `NoRoute` in place of minutes.
-- A shortfall is measured to the soonest delivery that keeps the more urgent slots on time. It's rounded up, and a bin that would come just as the slot empties is 1 minute short.
+- A slot isn't unsaveable if it could join a planned loop, or have one of its own before or after any, with nothing late.
+- The more urgent slot is the one that a cart has to leave sooner for, by its quickest route. On a tie, it's the earlier in the slot list.
+- A shortfall is measured to the soonest delivery that keeps the more urgent slots on time, as they were planned when its turn came. It's rounded up, and a bin that would come just as the slot empties is 1 minute short.
 - Loops leave as early as they can, and no safety margin is kept: a stop may be only just in time.
 - A route may pass a slot more than once, and routes may share slots. A runner has one route.
 - A log's four columns are found by name, others are ignored, and cells are trimmed. A log that isn't empty needs that header, and its lines end in LF or CR LF.
