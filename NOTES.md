@@ -25,7 +25,7 @@ SPEC.md leaves these open. Each says what the library does for now.
 - A slot that needs a bin and is on no route is unsaveable, with `NoRoute` in place of minutes.
 - A slot isn't unsaveable if it could join a planned loop, or have one of its own before or after any, with nothing late.
 - The more urgent slot is the one that a cart has to leave sooner for, by its quickest route. On a tie, it's the earlier in the slot list.
-- A shortfall is measured to the soonest delivery that keeps the more urgent slots on time, as they were planned when its turn came. It's rounded up, and a bin that would come just as the slot empties is 1 minute short.
+- A shortfall is measured to the soonest delivery that keeps the more urgent slots on time, as they were planned when its turn came. If joining or following the finished plan's loops would be sooner, it's measured to that. It's rounded up, and a bin that would come just as the slot empties is 1 minute short.
 - Loops leave as early as they can, and no safety margin is kept: a stop may be only just in time.
 - A route may pass a slot more than once, and routes may share slots. A runner has one route.
 - A log's four columns are found by name, others are ignored, and cells are trimmed. A log that isn't empty needs that header, and its lines end in LF or CR LF.

@@ -143,6 +143,13 @@ pub fn assign(forecasts: [Forecast], courses: [Course]) -> (List<Timetable>, Lis
     })
   }
 
+  // A move since a slot's turn may have shortened its wait.
+  for edit lost in unsaveable {
+    if lost.shortfall is :minutes(then) and planner.shortfall(lost.slot_index) is :minutes(now) {
+      lost.shortfall = :minutes(min(then, now))
+    }
+  }
+
   timetables = planner.schedules.map(schedule => Timetable(schedule))
   prove every runner, timetable in timetables {
     rules.is_sound(timetable, courses[runner], forecasts)

@@ -70,6 +70,9 @@ fn uneven_market(seed: Int, size: Int) -> Market {
 // they came from a search of eight million.
 const rare_seeds = [15_284, 185_267, 347_987, 767_795, 3_415_085, 4_448_000, 6_045_367, 6_210_693]
 
+// In these, it comes too late to save the slot, but shortens its wait.
+const shortening_seeds = [96_417, 96_967, 119_374, 129_476]
+
 // Runs a check on 2,000 markets of each kind, and the rare ones. It's given the seed to report.
 fn each_market(check: fn(Int, Market)) {
   for seed in 0..2000 {
@@ -77,7 +80,9 @@ fn each_market(check: fn(Int, Market)) {
     check(seed, uneven_market(seed, 1 + seed % 12))
   }
 
-  for seed in rare_seeds { check(seed, uneven_market(seed, 6 + seed % 12)) }
+  for seed in rare_seeds[..] + shortening_seeds[..] {
+    check(seed, uneven_market(seed, 6 + seed % 12))
+  }
 }
 
 fn Market.plan(self) -> (List<Timetable>, List<Unsaveable>) {
@@ -250,15 +255,19 @@ fn Market.urgency(self, rack: Int) -> (Int, Int) {
 
 // The soonest that a rack could be restocked, late or not, with the more urgent racks on time.
 // Their loops come from the planner, and every way to fit this one in among them is tried here.
-fn Market.soonest_delivery(self, rack: Int) -> Int? {
+// So is joining one of the finished plan's loops, or following them.
+fn Market.soonest_delivery(self, rack: Int, finished: Loads) -> Int? {
   var ahead = copy self
   for index, edit other in ahead.racks {
     if @urgency(index) >= @urgency(rack) { other.is_due = false }
   }
 
   ahead.racks[rack].lasts = none
+  ways = ahead.ways_to_add(loads_of(ahead.plan().0), rack)
+    + ahead.ways_to_add(finished, rack).filter(way => not goes_alone_ahead(way, rack))
+
   var times = List<Int>()
-  for way in ahead.ways_to_add(loads_of(ahead.plan().0), rack) {
+  for way in ways {
     for who, runner in @runners {
       for (served, at) in @walk(runner, way[who]).flat_map(lap => lap.stops) {
         if served == rack { times.push(at) }
@@ -269,11 +278,17 @@ fn Market.soonest_delivery(self, rack: Int) -> Int? {
   times.min()
 }
 
+fn goes_alone_ahead(way: Loads, rack: Int) -> Bool {
+  way.any(loads => loads.find([rack]) is some(at) and at < loads.size - 1)
+}
+
 test "a shortfall is the wait for the soonest delivery that keeps more urgent slots on time" {
   each_market((seed, market) => {
-    for lost in market.plan().1 {
+    (timetables, unsaveable) = market.plan()
+    for lost in unsaveable {
       rack = lost.slot_index
-      expected: Shortfall = match (market.soonest_delivery(rack), market.racks[rack].lasts) {
+      soonest = market.soonest_delivery(rack, loads_of(timetables))
+      expected: Shortfall = match (soonest, market.racks[rack].lasts) {
         (some(at), some(lasts)) if at >= lasts => :minutes(max(at - lasts, 1))
         (some(_), _) => panic("seed {seed} gave up on a slot that could be served in time")
         (none, _) => :no_route
