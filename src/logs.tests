@@ -96,6 +96,18 @@ test "a log that's cut off anywhere gives just the events that were written in f
   expect events == [event(1, :pick(12)), event(2, :empty)][..written]
 }
 
+test "a last line that's cut short isn't taken for a different event" {
+  // In full, these end in A12, 95 and +05:30.
+  logs = read_one(
+    each(
+      "time,quantity,event,slot\n1970-01-01T00:00:01Z,,refill,A1",
+      "time,slot,event,quantity\n1970-01-01T00:00:01Z,A1,pick,9",
+      "slot,quantity,event,time\nA1,,empty,1970-01-01T05:30:01+05",
+    )
+  )
+  expect (logs.events.keys(), logs.unfinished) == ([], ["line.csv"])
+}
+
 test "a log whose last line was left out is named" {
   expect read_one(header + "1970-01-01T00:00:01Z,A1,,emp").unfinished == ["line.csv"]
   expect read_one(header + "1970-01-01T00:00:01Z,A1,,empty\r").unfinished == ["line.csv"]
