@@ -96,6 +96,38 @@ test "a log that's cut off anywhere gives just the events that were written in f
   expect events == [event(1, :pick(12)), event(2, :empty)][..written]
 }
 
+test "whichever column is last, a cut line gives its own event, or is left out and named" {
+  (quantity, kind, change) = each(
+    ("125", "pick", Change.pick(125)),
+    ("", "empty", Change.empty),
+    ("10", "refill", Change.refill),
+  )
+  cells: List<(Text, Text)> = [
+    ("time", each("1970-01-01T00:00:01Z", "1970-01-01T05:30:01+05:30", "1969-12-31T20:30:01-0330")),
+    ("slot", "A 12"),
+    ("quantity", quantity),
+    ("event", kind),
+    ("note", "by hand"),
+  ]
+
+  last = each(0..cells.size)
+  turned = cells[last + 1..] + cells[..last + 1]
+  names = turned.map(cell => cell.0).join(",")
+  line = turned.map(cell => cell.1).join(",") + "\n"
+  for size in 1..=line.size {
+    logs = read_one("{names}\n{line[..size]}")
+
+    // With just its line ending to come, only a slot or a pick's quantity could be longer.
+    could_be_longer = cells[last].0 == "slot" or (cells[last].0 == "quantity" and kind == "pick")
+    is_whole = size == line.size or (size == line.size - 1 and not could_be_longer)
+    if is_whole or logs.unfinished.is_empty() {
+      expect logs == Logs { events: Map.of_pairs([("A 12", [event(1, change)])]) }
+    } else {
+      expect logs == Logs { unfinished: ["line.csv"] }
+    }
+  }
+}
+
 test "a last line that's cut short isn't taken for a different event" {
   // In full, these end in A12, 95 and +05:30.
   logs = read_one(
