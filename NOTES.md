@@ -30,5 +30,5 @@ SPEC.md leaves these open. Each says what the library does for now.
 - A route may pass a slot more than once, and routes may share slots. A runner has one route.
 - A log's four columns are found by name, others are ignored, and cells are trimmed. A log that isn't empty needs that header, and its lines end in LF or CR LF.
 - Only a pick's quantity is used, but any line's has to be blank or a count.
-- A last line with no line ending counts if it reads as an event. With `event` as the last column, a partly written one never does.
+- A last line with no line ending counts if it reads as an event, and more writing couldn't change which. So one that ends in the slot, a pick's quantity or an offset such as +05 is left out as unfinished until its line ending comes.
 - Hidden files and subfolders aren't read, and `.csv` may be in any case. A folder with no logs, or a log that links out of the folder, fails the call.

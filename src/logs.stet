@@ -123,6 +123,10 @@ fn parse(file: Str, contents: [u8]) -> List<(Text, Event)> fails LogProblem {
       row = reader.decode<Row>(csv.RecordOptions { trim_cells: true })
       entries.push((row.slot, row.to_event(file, reader.line)))
     }
+
+    if entries.last() is some((_, event)) and could_be_cut_short(text, reader.names, event) {
+      fail LogProblem.bad_line(file, reader.line, "it may be only partly written")
+    }
   } catch failure {
     fail match failure {
       csv.ParseError(e) => LogProblem.bad_line(file, e.line, e.kind.message().text())
@@ -139,6 +143,18 @@ fn parse(file: Str, contents: [u8]) -> List<(Text, Event)> fails LogProblem {
 fn missing_column(header: [Text]) -> Text? {
   if header.is_empty() { return none }
   columns.first_where(column => not header.any(name => name.trim() == column))
+}
+
+// Whether a log's last line, which reads as this event, could be the start of a different one.
+fn could_be_cut_short(text: Str, header: [Text], event: Event) -> Bool {
+  if text.ends_with("\n") { return false }
+  match header[header.size - 1].trim() {
+    "slot" => true
+    "quantity" => event.change is :pick(_)
+    // An offset of +05 may be the start of +05:30.
+    "time" => text.bytes is [.., '+' | '-', _, _]
+    else => false
+  }
 }
 
 fn Row.to_event(self, file: Str, line: Int) -> Event fails LogProblem {
