@@ -5,7 +5,9 @@ mod common;
 use common::{now, route, slot, EvenFloor, LogFolder, Outcome};
 use std::time::Duration;
 use stet_refill::stet::{BoxError, Error, ErrorKind, Micros};
-use stet_refill::{LayoutProblem, LogProblem, Place, PlanRefillsFailure, Route, Slot, Travel};
+use stet_refill::{
+    LayoutProblem, LogProblem, Place, PlanRefillsFailure, Route, Slot, Stock, Travel,
+};
 
 const MINUTE_APART: EvenFloor = EvenFloor(Micros::from_secs(60));
 
@@ -143,6 +145,15 @@ fn a_link_out_of_the_folder_is_refused() {
         plan_bolts(&folder, &MINUTE_APART),
         Err(Error::Failed(PlanRefillsFailure::LogProblem(LogProblem::Unreadable { .. })))
     ));
+}
+
+#[test]
+#[cfg(unix)]
+fn a_link_to_the_current_log_does_not_double_its_events() {
+    let folder = folder_with_bolts("current");
+    std::os::unix::fs::symlink("line.csv", folder.0.join("current.csv")).unwrap();
+    let plan = plan_bolts(&folder, &MINUTE_APART).unwrap();
+    assert_eq!(plan.forecasts[0].stock, Stock::SecondBin(40));
 }
 
 #[test]
