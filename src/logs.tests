@@ -1,3 +1,4 @@
+import file_details
 import system { FakeDisk }
 
 with Fs, Disk, FileInfo, FileControl = FakeDisk.new()
@@ -167,6 +168,39 @@ test "a subfolder isn't a log, even if it's named like one" {
   Fs.write_file("logs/{each("old", "old.csv")}/a.csv", header + "1970-01-01T00:00:01Z,A1,,empty\n")
   expect read_folder("logs") fails :no_logs
   expect read_one(header + "1970-01-01T00:00:01Z,B2,,empty\n").events.keys() == ["B2"]
+}
+
+// Each file's one event is for a slot that's named after it.
+test "however many names lead to a log, it's read once" {
+  files: List<Text> = ["b.csv", "d.csv", "day.txt", "old/b.csv"]
+  for name in files {
+    Fs.write_file("logs/{name}", header + "1970-01-01T00:00:01Z,{name},,empty\n")
+  }
+
+  var reached = Set.of(files[..2])
+  for link in ["a.csv", "c.csv", "e.csv"] {
+    target = each(files + ["old"])
+    file_details.make_symlink(system.any_path(target), "logs/{link}")
+    if target != "old" { reached.add(target) }
+  }
+
+  file_details.make_symlink("c.csv", "logs/f.csv")
+  card: List<Event> = [event(1, :empty)]
+  expect read_folder("logs").events == Map.of(reached.keys(), name => (name, card))
+}
+
+test "a link to a log doesn't change its name, or its place among the others" {
+  Fs.write_file("logs/b.csv", header + "1970-01-01T00:00:01Z,A1,,empty\n")
+  Fs.write_file("logs/c.csv", header + "1970-01-01T00:00:01Z,A1,,refill\n1970-")
+  without_link = read_folder("logs")
+  file_details.make_symlink("c.csv", "logs/a.csv")
+  expect read_folder("logs") == without_link
+}
+
+test "a link that leads nowhere is refused, and not skipped" {
+  Fs.write_file("logs/a.csv", header)
+  file_details.make_symlink("gone.csv", "logs/b.csv")
+  expect read_folder("logs") fails :unreadable("logs/b.csv", _)
 }
 
 test "a log that can't be read is refused, and not skipped" {
