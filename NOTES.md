@@ -31,4 +31,5 @@ SPEC.md leaves these open. Each says what the library does for now.
 - A log's four columns are found by name, others are ignored, and cells are trimmed. A log that isn't empty needs that header, and its lines end in LF or CR LF.
 - Only a pick's quantity is used, but any line's has to be blank or a count.
 - A last line with no line ending counts if it reads as an event, and more writing couldn't change which. So one that ends in the slot, a pick's quantity or an offset such as +05 is left out as unfinished until its line ending comes.
-- Hidden files and subfolders aren't read, and `.csv` may be in any case. A folder with no logs, or a log that links out of the folder, fails the call.
+- Hidden files and subfolders aren't read, and `.csv` may be in any case. A folder with no logs, or a link that leads nowhere or out of the folder, fails the call.
+- A symbolic link is passed over if another log's name leads to the same file. A hard link counts as a copy.
