@@ -53,6 +53,11 @@ test "a slot that ran out needs two refills" {
   expect forecast_of([(10, :empty), (20, :empty), (30, :refill), (31, :refill)]).stock == :two_bins
 }
 
+test "a bin that the picks emptied isn't counted again when its card follows the refill" {
+  forecast = forecast_of([(10, :empty), (20, :pick(100)), (30, :refill), (31, :empty)])
+  expect forecast.stock == :second_bin(100)
+}
+
 test "the empty time rounds down, and is never if it's beyond the calendar" {
   now = minute(0)
   expect Stock.second_bin(2).empty_at(Rate { parts: 3, per: 1s }, now) == now + 666_666us
