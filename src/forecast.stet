@@ -68,11 +68,26 @@ pub fn Forecast.new(slot: Slot, events: [Event], now: Moment, window: Window) ->
     )
   }
 
-  var stock = Stock.two_bins
+  // The picks may show that a second bin is empty before its card is scanned. That card can come
+  // even after a refill, and isn't news of another empty bin.
+  var stock = Stock.two_bins, cards_to_come = 0
   for done, event in so_far {
     invariant history.tally(so_far[..done], slot.bin_size).shows(stock, slot.bin_size)
+    invariant history.tally(so_far[..done], slot.bin_size).unscanned == cards_to_come
 
-    stock = stock.after(event, slot.bin_size)
+    if event.change is :empty and cards_to_come > 0 {
+      cards_to_come -= 1
+      continue
+    }
+
+    next = stock.after(event, slot.bin_size)
+    match (stock, event.change, next) {
+      (:second_bin(_), :pick(_), :ran_out(_)) => cards_to_come += 1
+      (_, _, :two_bins) => cards_to_come = 0
+      else => {}
+    }
+
+    stock = next
   }
 
   rate = recent_rate(so_far, now, window)
