@@ -11,7 +11,7 @@ pub spec fn is_sound(timetable: Timetable, course: Course, forecasts: [Forecast]
   timetable.runner == course.route.runner
     and leaves_when_loaded(timetable.loops, course)
     and every lap in timetable.loops {
-      lap.stops.size <= course.route.cart_bins
+      1 <= lap.stops.size <= course.route.cart_bins
         and follows_route(lap, course, forecasts)
         and counts_all_the_work(lap, course, forecasts)
         and is_in_time(lap, forecasts)

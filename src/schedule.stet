@@ -8,10 +8,11 @@ import ./trip { Job, Trip }
 pub type Schedule { pub readonly course: Course, pub readonly trips: List<Trip> }
   claim is_workable(@course, @trips)
 
-// Every trip fits the cart, and leaves in time.
+// Every trip has a job, fits the cart, and leaves in time.
 pub spec fn is_workable(course: Course, trips: [Trip]) -> Bool {
   every index, trip in trips {
-    trip.jobs.size <= course.route.cart_bins and departure(course, trips, index) < trip.leave_before
+    1 <= trip.jobs.size <= course.route.cart_bins
+      and departure(course, trips, index) < trip.leave_before
   }
 }
 
@@ -102,7 +103,7 @@ pub fn Schedule.opening(self, job: Job) -> Opening? {
 
 // Whether every job would be on time with this trip in place of the one at `index`.
 pub fn Schedule.allows(self, index: Size, trip: Trip) -> Bool {
-  proved require index < @trips.size and trip.jobs.size <= @course.route.cart_bins
+  proved require index < @trips.size and 1 <= trip.jobs.size <= @course.route.cart_bins
   claim if result { @can_take(index, trip) }
 
   spec changed = @trips_with(index, trip)

@@ -3,7 +3,7 @@
 part of schedule
 
 proof fn stays_workable(course: Course, trips: [Trip], index: Int, trip: Trip) {
-  require is_workable(course, trips) and trip.jobs.size <= course.route.cart_bins
+  require is_workable(course, trips) and 1 <= trip.jobs.size <= course.route.cart_bins
   require has_gap(course, trips, index, trip, trips.size)
   claim is_workable(course, trips[..index] + [trip] + trips[index..])
 
