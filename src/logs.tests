@@ -203,6 +203,13 @@ test "a link that leads nowhere is refused, and not skipped" {
   expect read_folder("logs") fails :unreadable("logs/b.csv", _)
 }
 
+test "a log that's rotated just after the folder is listed isn't lost" {
+  Fs.write_file("logs/line-1.csv", header + "1970-01-01T00:00:01Z,A1,,empty\n")
+  Fs.write_file("logs/line.csv", header)
+  Fs.list.answer_next(:ok(["line.csv"]))
+  expect read_folder("logs").events_at("A1") == [event(1, :empty)]
+}
+
 test "a log that can't be read is refused, and not skipped" {
   Fs.write_file("logs/a.csv", header)
   Fs.write_file("logs/b.csv", header)
