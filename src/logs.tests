@@ -1,5 +1,6 @@
 import file_details
 import system { FakeDisk }
+import tasks
 
 with Fs, Disk, FileInfo, FileControl = FakeDisk.new()
 
@@ -201,6 +202,52 @@ test "a link that leads nowhere is refused, and not skipped" {
   Fs.write_file("logs/a.csv", header)
   file_details.make_symlink("gone.csv", "logs/b.csv")
   expect read_folder("logs") fails :unreadable("logs/b.csv", _)
+}
+
+fn card_for(slot: Str) -> Text { header + "1970-01-01T00:00:01Z,{slot},,empty\n" }
+
+// The ways that a logger moves its logs while keeping each line in just one.
+type Rotation = to_new_name | along_by_one | by_link | by_replacing
+
+fn Rotation.run(self) {
+  match self {
+    :to_new_name => {
+      io.rename("logs/c.csv", "logs/d.csv")
+      Fs.write_file("logs/c.csv", header)
+    }
+    :along_by_one => {
+      io.rename("logs/b.csv", "logs/a.csv")
+      io.rename("logs/c.csv", "logs/b.csv")
+      Fs.write_file("logs/c.csv", header)
+    }
+    :by_link => {
+      Fs.write_file("logs/d.csv", header)
+      file_details.make_symlink("d.csv", "logs/.next")
+      io.rename("logs/.next", "logs/current.csv")
+    }
+    :by_replacing => io.save("logs/c.csv", card_for("C"))
+  }
+}
+
+test "whenever the logs are rotated, a call has each event once or fails" {
+  Fs.write_file("logs/a.csv", header)
+  Fs.write_file("logs/b.csv", card_for("B"))
+  Fs.write_file("logs/c.csv", card_for("C"))
+  rotation = each(Rotation.all)
+  if rotation == :by_link { file_details.make_symlink("c.csv", "logs/current.csv") }
+
+  expected = read_folder("logs")
+  _ = simulate(
+    only: [],
+    () => tasks.all(
+      () => {
+        // A log may be missing for a moment.
+        logs = read_folder("logs") catch :unreadable(_, "no such file or folder") { return }
+        expect logs == expected
+      },
+      () => rotation.run(),
+    ),
+  )
 }
 
 test "a log that's rotated just after the folder is listed isn't lost" {
