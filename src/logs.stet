@@ -3,6 +3,7 @@
 import csv
 import io
 import time
+import ./folders
 import ./forecast { Change, Event }
 
 // Why the logs couldn't be read.
@@ -55,18 +56,14 @@ pub fn read_folder(folder: Path) -> Logs fails LogProblem {
   // A slot has every event that was parsed for it, repeats too, in the order that they were read.
   claim if succeeds { result.adds(Logs {}, parsed(parse.calls)) }
 
-  var logs = Logs {}, has_logs = false
-  {
-    for name in log_names(folder) {
-      contents = io.read("{folder}/{name}") catch io.Error { reason: :is_folder, .. } { continue }
-      logs.add_file(name, contents)
-      has_logs = true
-    }
-  } catch io.Error(e) {
+  contents = folders.read_logs(folder) catch io.Error(e) {
     fail LogProblem.unreadable(e.path, "{e.reason}")
   }
 
-  if not has_logs { fail LogProblem.no_logs }
+  if contents.is_empty() { fail LogProblem.no_logs }
+
+  var logs = Logs {}
+  for (name, bytes) in take contents { logs.add_file(name, bytes) }
   logs
 }
 
@@ -79,31 +76,6 @@ pub fn Logs.slots_other_than(self, known: Set<Text>) -> List<Text> {
   }
 
   @events.keys().filter(slot => not known.has(slot)).sorted()
-}
-
-// The names to read, in order. A logger may keep a link such as current.csv beside its logs, so a
-// link is left out if another of the names leads to the same file.
-fn log_names(folder: Path) -> List<Text> {
-  names = io.list_names(folder).filter(is_log)
-  var links = List<Text>(), files = Set<(Int, Int)>()
-  for name in names {
-    // A name that's missing is kept, so that reading it fails.
-    stat = io.stat_no_follow("{folder}/{name}") else continue
-    if stat.kind == :link { links.push(name) } else { files.add((stat.device, stat.inode)) }
-  }
-
-  var repeats = Set<Text>()
-  for link in links {
-    target = io.stat("{folder}/{link}") else continue
-    if not files.add((target.device, target.inode)) { repeats.add(link) }
-  }
-
-  names.filter(name => not repeats.has(name))
-}
-
-// A hidden file is usually an editor's or a copying tool's draft of a log that's also there.
-fn is_log(name: Str) -> Bool {
-  name.lower_ascii().ends_with(".csv") and not name.starts_with(".")
 }
 
 fn Logs.add_file(edit self, name: Str, contents: [u8]) fails LogProblem {

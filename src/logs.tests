@@ -257,6 +257,20 @@ test "a log that's rotated just after the folder is listed isn't lost" {
   expect read_folder("logs").events_at("A1") == [event(1, :empty)]
 }
 
+test "a folder that changes during each of five reads is refused" {
+  for name in ["a.csv", "b.csv"] { Fs.write_file("logs/{name}", card_for(name)) }
+  changes = each(4, 5)
+  for turn in 0..changes {
+    Fs.list.answer_next(:ok([if turn % 2 == 0 { "a.csv" } else { "b.csv" }]))
+  }
+
+  if changes == 5 {
+    expect read_folder("logs") fails :unreadable("logs", _)
+  } else {
+    expect read_folder("logs").events.keys() == ["a.csv", "b.csv"]
+  }
+}
+
 test "a log that can't be read is refused, and not skipped" {
   Fs.write_file("logs/a.csv", header)
   Fs.write_file("logs/b.csv", header)

@@ -1,0 +1,55 @@
+// Finds the logs in a folder and reads each just once, though a logger may be moving them.
+
+import io
+
+// A rotation is over in a moment, so a folder that changes during this many reads won't settle.
+const max_tries = 5
+
+// A log's name, and the device and inode of the file that it leads to, unless that's missing.
+data Entry { name: Text, is_link: Bool, file: (Int, Int)? }
+
+// Returns each log's name and contents, in the order of the names.
+pub fn read_logs(folder: Path) -> List<(Text, List<u8>)> fails io.Error {
+  var entries = list_logs(folder)
+  for _ in 0..max_tries {
+    var logs = List<(Text, List<u8>)>()
+    for entry in entries {
+      contents = io.read("{folder}/{entry.name}") catch io.Error { reason: :is_folder, .. } {
+        continue
+      }
+
+      logs.push((entry.name, contents))
+    }
+
+    // If a log was renamed meanwhile, it may have been missed, or read under both names.
+    afterward = list_logs(folder)
+    if afterward == entries { return logs }
+    entries = afterward
+  }
+
+  fail io.error(folder, :changed)
+}
+
+// A logger may keep a link such as current.csv beside its logs, so a link is left out if another of
+// the names leads to the same file. A name that leads nowhere is kept, so that reading it fails.
+fn list_logs(folder: Path) -> List<Entry> {
+  entries = io.list_names(folder).filter(is_log).map(name => Entry {
+    name,
+    is_link: io.stat_no_follow("{folder}/{name}") is some(stat) and stat.kind == :link,
+    file: io.stat("{folder}/{name}").map(stat => (stat.device, stat.inode)),
+  })
+
+  var reached = Set.of(entries.filter(entry => not entry.is_link).filter_map(entry => entry.file))
+  var logs = List<Entry>()
+  for entry in entries {
+    if entry.is_link and entry.file is some(file) and not reached.add(file) { continue }
+    logs.push(entry)
+  }
+
+  logs
+}
+
+// A hidden file is usually an editor's or a copying tool's draft of a log that's also there.
+fn is_log(name: Str) -> Bool {
+  name.lower_ascii().ends_with(".csv") and not name.starts_with(".")
+}
