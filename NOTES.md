@@ -3,6 +3,7 @@
 ## Open questions
 SPEC.md leaves these open. Each says what the library does for now.
 
+- **How hard should it try before it calls a slot unsaveable?** It makes one pass, and moves at most one other slot to make room. Where five busy runners share 100 slots that could all be saved, it gives up on one or more in 79 markets of 100. No quick method is exact, so the choice is a search with a time limit, or treating "unsaveable" as "not saved by this plan".
 - **Who restocks an unsaveable slot?** The spec keeps it off every loop, so the plan sends nobody, even though the slot still needs its bin. The dashboard has to call for one.
 - **May a runner cut a loop short?** No. A route is a one-way lap from the dock back to the dock, and each loop walks all of it, stopping only where it has a bin to leave.
 - **What about a bin that's already on a cart?** The logs don't say, so a slot stays in the plan until its refill is logged.

@@ -312,3 +312,44 @@ test "few plans give up on more slots than the best possible plan" {
   // The planner doesn't try every plan, so this is a measurement, kept so that it can't get worse.
   expect worse <= 5
 }
+
+// A busy market where every rack can be saved, since each lasts a little longer than one plan
+// needs. Each runner has their own racks in that plan, and passes some of the others' too.
+fn saveable_market(seed: Int, size: Int, runner_count: Int) -> Market {
+  var rng = random.new(seed)
+  racks = List.filled_by(size, _ => Rack {
+    is_due: true,
+    lasts: none,
+    unloading: 1 + rng.below(3),
+    reach: 1,
+  })
+
+  owners = List.filled_by(size, _ => rng.below(runner_count))
+  indexes = List.filled_by(size, index => Int(index))
+
+  var market = Market { racks, runners: [], walk_home: 1 }
+  for who in 0..runner_count {
+    path = indexes.filter(rack => owners[rack] == who or rng.below(runner_count) == 0)
+    runner = Runner { cart_bins: 6, free_at: 0, loading: 0, path }
+    var own = indexes.filter(rack => owners[rack] == who)
+    rng.shuffle(edit own)
+    loads = own.chunks(runner.cart_bins).map(load => copy load)
+    for (rack, at) in market.walk(runner, loads).flat_map(lap => lap.stops) {
+      market.racks[rack].lasts = at + 1 + rng.below(20)
+    }
+
+    expect market.works(runner, loads)
+    market.runners.push(runner)
+  }
+
+  market
+}
+
+// These are measurements too, and README.md and NOTES.md quote them.
+test "a busy market that could all be saved loses no more slots than it used to" {
+  (size, runner_count, most_markets, most_slots) =
+    each((30, 1, 0, 0), (30, 3, 16, 19), (100, 5, 79, 115))
+  lost = List.filled_by(100, seed => saveable_market(seed, size, runner_count).plan().1.size)
+  expect lost.count(count => count > 0) <= most_markets
+  expect lost.sum() <= most_slots
+}
