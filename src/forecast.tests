@@ -70,3 +70,16 @@ test "one more pick never makes a slot last longer" (steps: [(u8, Change)], at: 
   expect forecast_of(events + [(Int(at % 64), :pick(parts))]).empty_at is some(after)
     and after <= before
 }
+
+test "one more pick doesn't turn two later cards into old ones" {
+  events: List<(Int, Change)> = [
+    (1, :empty),
+    (2, :pick(100)),
+    (3, :refill),
+    (5, :refill),
+    (6, :empty),
+    (7, :empty),
+  ]
+  expect forecast_of(events).empty_at == minute(7)
+  expect forecast_of(events + [(4, :pick(100))]).empty_at == minute(7)
+}
