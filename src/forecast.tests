@@ -71,6 +71,22 @@ test "one more pick never makes a slot last longer" (steps: [(u8, Change)], at: 
     and after <= before
 }
 
+test "nor does one more pick anywhere in any short history" {
+  changes: List<Change> = [:empty, :refill, :pick(50), :pick(100)]
+  for number in 0..changes.size.pow(7) {
+    // Each of the number's digits chooses an event, and they're two minutes apart.
+    events =
+      List.filled_by(7, at => (40 + 2 * at, changes[number / changes.size.pow(at) % changes.size]))
+    before = forecast_of(events).empty_at else continue
+    for at in 39..=53 by 2 {
+      for parts in [50, 100] {
+        more = events + [(at, Change.pick(u32(parts)))]
+        expect (more, forecast_of(more).empty_at is some(after) and after <= before) == (more, true)
+      }
+    }
+  }
+}
+
 test "one more pick doesn't turn two later cards into old ones" {
   events: List<(Int, Change)> = [
     (1, :empty),
