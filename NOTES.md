@@ -21,7 +21,7 @@ SPEC.md leaves these open. Each says what the library does for now.
 - Events after `now` are ignored. The window leaves out its first instant and includes `now`.
 - Events at the same time are applied by file name, and then by line. Repeated lines all count, so a copy of a log doubles its events.
 - A slot starts with both bins until its first card. A refill with no card outstanding changes nothing, and a slot that ran out needs two.
-- When the picks empty a second bin, the next card is taken to be that bin's, even after a refill, unless the slot has had both bins again.
+- When the picks empty a second bin, the next card is taken to be that bin's, even after a refill, unless the slot has had both bins again. Only one card is waited for at a time.
 - A slot that has run out is always unsaveable, and its shortfall counts from when it ran out.
 - A slot that needs a bin and has no recent picks has no empty time or margin. It's planned last.
 - A slot that needs a bin and is on no route is unsaveable, with `NoRoute` in place of minutes.

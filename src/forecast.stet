@@ -69,21 +69,22 @@ pub fn Forecast.new(slot: Slot, events: [Event], now: Moment, window: Window) ->
   }
 
   // The picks may show that a second bin is empty before its card is scanned. That card can come
-  // even after a refill, and isn't news of another empty bin.
-  var stock = Stock.two_bins, cards_to_come = 0
+  // even after a refill, and isn't news of another empty bin. Only one is waited for, or more picks
+  // could hide more cards, and make the slot seem to last longer.
+  var stock = Stock.two_bins, is_card_to_come = false
   for done, event in so_far {
     invariant history.tally(so_far[..done], slot.bin_size).shows(stock, slot.bin_size)
-    invariant history.tally(so_far[..done], slot.bin_size).unscanned == cards_to_come
+    invariant history.tally(so_far[..done], slot.bin_size).is_unscanned == is_card_to_come
 
-    if event.change is :empty and cards_to_come > 0 {
-      cards_to_come -= 1
+    if event.change is :empty and is_card_to_come {
+      is_card_to_come = false
       continue
     }
 
     next = stock.after(event, slot.bin_size)
     match (stock, event.change, next) {
-      (:second_bin(_), :pick(_), :ran_out(_)) => cards_to_come += 1
-      (_, _, :two_bins) => cards_to_come = 0
+      (:second_bin(_), :pick(_), :ran_out(_)) => is_card_to_come = true
+      (_, _, :two_bins) => is_card_to_come = false
       else => {}
     }
 

@@ -26,19 +26,19 @@ pub spec fn in_order(events: [Event], now: Moment) -> [Event] {
   events.filter(event => event.at <= now).sorted_by(event => event.at.micros())
 }
 
-// How many bins are empty, the parts taken since that changed, and when it did. `unscanned` is how
-// many bins the picks have emptied with no card yet, since the slot last had both.
-pub spec data Tally { empty_bins: Int, taken: Int, since: Moment, unscanned: Int }
+// How many bins are empty, the parts taken since that changed, and when it did. `is_unscanned` says
+// that the picks have emptied a bin since the last card, and since the slot last had both.
+pub spec data Tally { empty_bins: Int, taken: Int, since: Moment, is_unscanned: Bool }
 
 pub spec fn tally(history: [Event], bin_size: Int) -> Tally {
   claim 0 <= result.empty_bins <= 2 and result.taken >= 0
-  claim result.unscanned == 0 or (result.unscanned > 0 and result.empty_bins > 0)
+  claim if result.is_unscanned { result.empty_bins > 0 }
 
   event = history.last()
-    else return Tally { empty_bins: 0, taken: 0, since: Moment.epoch(), unscanned: 0 }
+    else return Tally { empty_bins: 0, taken: 0, since: Moment.epoch(), is_unscanned: false }
   before = tally(history[..history.size - 1], bin_size)
-  if event.change is :empty and before.unscanned > 0 {
-    return Tally { ..before, unscanned: before.unscanned - 1 }
+  if event.change is :empty and before.is_unscanned {
+    return Tally { ..before, is_unscanned: false }
   }
 
   taken = before.taken + picked(event)
@@ -49,13 +49,8 @@ pub spec fn tally(history: [Event], bin_size: Int) -> Tally {
   }
 
   if empty_bins == before.empty_bins { return Tally { ..before, taken } }
-  unscanned = before.unscanned + if event.change is :pick(_) { 1 } else { 0 }
-  Tally {
-    empty_bins,
-    taken: 0,
-    since: event.at,
-    unscanned: if empty_bins == 0 { 0 } else { unscanned },
-  }
+  is_unscanned = empty_bins > 0 and (before.is_unscanned or event.change is :pick(_))
+  Tally { empty_bins, taken: 0, since: event.at, is_unscanned }
 }
 
 pub spec fn Tally.shows(self, stock: Stock, bin_size: Int) -> Bool {

@@ -93,11 +93,11 @@ fn Shift.history(self, slot: Slot) -> List<Line> {
 
 // Counts the bins that are empty, and takes parts out of the last one singly.
 fn Shift.stock(self, slot: Slot) -> Stock {
-  var empty_bins = 0, taken = 0, last_emptied = 0, unscanned = 0
+  var empty_bins = 0, taken = 0, last_emptied = 0, is_unscanned = false
   for line in @history(slot) {
     before = empty_bins
     match line.kind {
-      :empty if unscanned > 0 => unscanned -= 1
+      :empty if is_unscanned => is_unscanned = false
       :empty => empty_bins = min(empty_bins + 1, 2)
       :refill => empty_bins = max(empty_bins - 1, 0)
       :pick => for _ in 0..line.quantity {
@@ -108,8 +108,8 @@ fn Shift.stock(self, slot: Slot) -> Stock {
 
     if empty_bins != 1 { taken = 0 }
     if empty_bins > before { last_emptied = line.second }
-    if empty_bins > before and line.kind == :pick { unscanned += 1 }
-    if empty_bins == 0 { unscanned = 0 }
+    if empty_bins > before and line.kind == :pick { is_unscanned = true }
+    if empty_bins == 0 { is_unscanned = false }
   }
 
   match empty_bins {

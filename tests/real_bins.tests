@@ -11,8 +11,8 @@ data Shelf {
   bins: List<u32> = [bolts.bin_size, bolts.bin_size],
   last_emptied: Moment = Moment.epoch(),
   // A first bin's card is scanned at once. A second bin's may wait, or be lost, but isn't scanned
-  // once the slot has both bins again.
-  waiting_cards: Size = 0,
+  // once the slot has both bins again, or has run out again.
+  has_waiting_card: Bool = false,
   log: List<Event> = [],
 }
 
@@ -27,7 +27,7 @@ fn Shelf.pick(edit self, at: Moment, parts: u32) {
 
   _ = @bins.remove(0)
   @last_emptied = at
-  if @bins.is_empty() { @waiting_cards += 1 } else { @record(at, :empty) }
+  if @bins.is_empty() { @has_waiting_card = true } else { @record(at, :empty) }
 }
 
 // A step that can't be taken now does nothing.
@@ -35,15 +35,15 @@ fn Shelf.act(edit self, at: Moment, step: Step) {
   match step {
     :pick_one if not @bins.is_empty() => @pick(at, 1)
     :pick_the_rest if not @bins.is_empty() => @pick(at, @bins[0])
-    :refill if @bins.is_empty() or (@bins.size == 1 and @waiting_cards == 0) => {
+    :refill if @bins.is_empty() or (@bins.size == 1 and not @has_waiting_card) => {
       @bins.push(bolts.bin_size)
       @record(at, :refill)
     }
-    :scan_card if @waiting_cards > 0 => {
-      @waiting_cards -= 1
+    :scan_card if @has_waiting_card => {
+      @has_waiting_card = false
       @record(at, :empty)
     }
-    :lose_card if @waiting_cards > 0 => @waiting_cards -= 1
+    :lose_card => @has_waiting_card = false
     else => {}
   }
 }
