@@ -6,9 +6,10 @@ SPEC.md leaves these open. Each says what the library does for now.
 - **How hard should it try before it calls a slot unsaveable?** It makes one pass, and moves at most one other slot to make room. Where five busy runners share 100 slots that could all be saved, it gives up on one or more in 79 markets of 100. No quick method is exact, so the choice is a search with a time limit, or treating "unsaveable" as "not saved by this plan".
 - **Who restocks an unsaveable slot?** The spec keeps it off every loop, so the plan sends nobody, even though the slot still needs its bin. The dashboard has to call for one.
 - **May a runner cut a loop short?** No. A route is a one-way lap from the dock back to the dock, and each loop walks all of it, stopping only where it has a bin to leave.
-- **What about a bin that's already on a cart?** The logs don't say, so a slot stays in the plan until its refill is logged.
-- **What if a card isn't scanned, or is scanned twice?** Cards are taken at their word. Picks alone never empty a first bin, and a second card before a refill means that the second bin is empty too.
-- **How recent is "recent"?** The caller gives a window. Idle time in it counts, so the rate reads low for one window after a break or the start of a shift.
+- **What about a bin that's already on a cart?** The logs don't say, so a slot stays in the plan until its refill is logged. A call that's made while its runner is out plans another bin for it, or calls it unsaveable. The alternative is an event for a bin that leaves the dock.
+- **What if a card isn't scanned, or is scanned twice?** Cards are taken at their word. Picks alone never empty a first bin, and a second card before a refill means that the second bin is empty too. So a double scan takes a slot off the loops as run out. The alternative is to ignore a card that comes with no picks since the last.
+- **Which comes first, a card or a pick at the same time?** The one in the file that sorts first, and then the earlier line. So with cards.csv and picks.csv, the pick that emptied the first bin is taken from the second. The alternative is to put picks first.
+- **How recent is "recent"?** The caller gives a window. Idle time in it counts, so the rate reads low for one window after a break or the start of a shift. Five minutes in, a 30-minute window gives a slot 30 minutes when it has 5. The alternative is to measure from the first pick in the window.
 
 ## Rules that always hold
 1. A slot on a loop has its bin before its second bin's projected empty time, counting the walk along the route and all the unloading up to and at its stop.
@@ -19,7 +20,7 @@ SPEC.md leaves these open. Each says what the library does for now.
 
 ## Other rules
 - Events after `now` are ignored. The window leaves out its first instant and includes `now`.
-- Events at the same time are applied by file name, and then by line. Repeated lines all count, so a copy of a log doubles its events.
+- Repeated lines all count, so a copy of a log doubles its events.
 - A slot starts with both bins until its first card. A refill with no card outstanding changes nothing, and a slot that ran out needs two.
 - When the picks empty a second bin, the next card is taken to be that bin's, even after a refill, unless the slot has had both bins again. Only one card is waited for at a time.
 - A slot that has run out is always unsaveable, and its shortfall counts from when it ran out.
@@ -31,7 +32,8 @@ SPEC.md leaves these open. Each says what the library does for now.
 - Loops leave as early as they can, and no safety margin is kept: a stop may be only just in time.
 - A route may pass a slot more than once, and routes may share slots. A runner has one route.
 - A log's four columns are found by name, others are ignored, and cells are trimmed. A log that isn't empty needs that header, and its lines end in LF or CR LF.
-- Only a pick's quantity is used, but any line's has to be blank or a count.
+- A log is strict CSV, even in the columns that are ignored: no two have the same name, and a cell with a quote in it is quoted. A quoted cell may span lines, and nothing inside it is an event. A log that ends past the first line of an open one fails the call.
+- Only a pick's quantity is used, so a refill is always one bin, but any line's has to be blank or a count.
 - A last line with no line ending counts if it reads as an event, and more writing couldn't change which. So one that ends in the slot, a pick's quantity or an offset such as +05 is left out as unfinished until its line ending comes.
 - Hidden files and subfolders aren't read, and `.csv` may be in any case. A folder with no logs, or a link that leads nowhere or out of the folder, fails the call.
 - If a log is added, renamed or replaced while the folder is being read, it's all read again. The call fails if that happens five times running, or if a log is gone when its turn comes. Lines that are added don't count as a change.
