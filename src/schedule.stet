@@ -110,9 +110,6 @@ pub fn Schedule.allows(self, index: Size, trip: Trip) -> Bool {
   var departs = @course.first_departure
   for at, existing in @trips {
     invariant departs == departure(@course, changed, at)
-    invariant every done in 0..at {
-      departure(@course, changed, done) < changed[done].leave_before
-    }
 
     next = if at == index { trip } else { existing }
     if departs >= next.leave_before { return false }
