@@ -1,0 +1,64 @@
+// Worked examples, from the lines of the logs to the plan. It's 08:00, and the window is 30
+// minutes. Slot A has bins of 100, and Ann could unload one there at 08:01:30.
+
+import system { FakeDisk }
+import time
+import /refill { plan_refills }
+import /src/forecast { Slot, Stock }
+import /src/planner { Shortfall }
+import /src/routes { FakeFloor, Travel, route }
+
+with Travel = FakeFloor {}, Fs, Disk, FileInfo, FileControl = FakeDisk.new()
+
+fn at(clock: Str) -> Moment {
+  time.parse("2027-01-07T{clock}Z") else panic("that isn't a time")
+}
+
+fn card(clock: Str) -> Text { "{at(clock)},A,,empty\n" }
+fn refill(clock: Str) -> Text { "{at(clock)},A,,refill\n" }
+fn pick(clock: Str, parts: Int) -> Text { "{at(clock)},A,{parts},pick\n" }
+
+fn write_log(name: Str, lines: [Text]) {
+  Fs.write_file("logs/{name}", "time,slot,quantity,event\n{lines.join("")}")
+}
+
+// All that the plan says about A.
+data Outcome {
+  stock: Stock,
+  empty_at: Moment? = none,
+  margins: List<Duration?> = [],
+  shortfalls: List<Shortfall> = [],
+}
+
+fn outcome() -> Outcome {
+  slot = Slot { id: "A", bin_size: 100, unloading: 30s }
+  plan = plan_refills("logs", [slot], [route("Ann", 2, ["A"])], at("08:00:00"), 30m)
+  Outcome {
+    stock: plan.forecasts[0].stock,
+    empty_at: plan.forecasts[0].empty_at,
+    margins: plan.timetables[0].loops.flat_map(lap => lap.stops.map(stop => stop.margin)),
+    shortfalls: plan.unsaveable.map(lost => lost.shortfall),
+  }
+}
+
+fn saved(left: u32, until: Str, margin: Duration) -> Outcome {
+  Outcome { stock: :second_bin(left), empty_at: at(until), margins: [margin] }
+}
+
+test "a pick at the time of a card comes from the first bin, wherever they're written" {
+  var lines: List<Text> = [card("07:50:00"), pick("07:50:00", 100)]
+  if each(false, true) { lines.reverse() }
+  if each(false, true) {
+    write_log("line.csv", lines)
+  } else {
+    write_log("cards.csv", lines[..1])
+    write_log("picks.csv", lines[1..])
+  }
+
+  expect outcome() == saved(100, "08:30:00", 28m + 30s)
+}
+
+test "a refill at the time of a card answers it, even if it's written first" {
+  write_log("line.csv", [pick("07:45:00", 60), refill("07:50:00"), card("07:50:00")])
+  expect outcome() == Outcome { stock: :two_bins }
+}
