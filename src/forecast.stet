@@ -158,3 +158,16 @@ pub proof fn faster_use_never_lasts_longer(stock: Stock, slow: Rate, fast: Rate,
     stock.empty_at(fast, now) is some(after) and after <= before
   }
 }
+
+// The same events give the same forecast, whatever order they were read in.
+pub proof fn order_of_reading_is_ignored(
+  slot: Slot,
+  events: [Event],
+  moved: [Event],
+  now: Moment,
+  window: Window,
+) {
+  require is_permutation(events, moved)
+
+  claim Forecast(slot, events, now, window) == Forecast(slot, moved, now, window)
+}

@@ -179,3 +179,17 @@ test "the plan is the one that the lines of the logs call for" {
 
 // `stet test --for` keeps this one looking at new shifts.
 test "so is the plan for a shift with any other seed" (seed: Int) { check_shift(seed) }
+
+fn check_moves(seed: Int) {
+  shift = random_shift(seed)
+  var rng = random.new(seed), lines = copy shift.lines
+  rng.shuffle(edit lines)
+  for edit line in lines { line.file = file_names[rng.below(file_names.size)] }
+  expect (seed, Shift { ..shift, lines }.plan()) == (seed, shift.plan())
+}
+
+test "moving lines within and between the logs never changes the plan" {
+  for seed in 0..300 { check_moves(seed) }
+}
+
+test "nor does it in a shift with any other seed" (seed: Int) { check_moves(seed) }
