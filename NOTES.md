@@ -8,7 +8,6 @@ SPEC.md leaves these open. Each says what the library does for now.
 - **May a runner cut a loop short?** No. A route is a one-way lap from the dock back to the dock, and each loop walks all of it, stopping only where it has a bin to leave.
 - **What about a bin that's already on a cart?** The logs don't say, so a slot stays in the plan until its refill is logged. A call that's made while its runner is out plans another bin for it, or calls it unsaveable. The alternative is an event for a bin that leaves the dock.
 - **What if a card isn't scanned, or is scanned twice?** Cards are taken at their word. Picks alone never empty a first bin, and a second card before a refill means that the second bin is empty too. So a double scan takes a slot off the loops as run out. The alternative is to ignore a card that comes with no picks since the last.
-- **Which comes first, a card or a pick at the same time?** The one in the file that sorts first, and then the earlier line. So with cards.csv and picks.csv, the pick that emptied the first bin is taken from the second. The alternative is to put picks first.
 - **How recent is "recent"?** The caller gives a window. Idle time in it counts, so the rate reads low for one window after a break or the start of a shift. Five minutes in, a 30-minute window gives a slot 30 minutes when it has 5. The alternative is to measure from the first pick in the window.
 
 ## Rules that always hold
@@ -17,9 +16,11 @@ SPEC.md leaves these open. Each says what the library does for now.
 3. Every slot whose first bin is empty is on exactly one loop or listed as unsaveable, never both. No other slot is on either.
 4. A slot's projected empty time never moves later when its rate of use rises.
 5. A runner is never sent out before now, before they're at the dock, or before they're back from their last loop and have loaded the cart.
+6. Renaming logs, or moving whole lines within or between them, never changes a forecast, a loop or the unsaveable slots.
 
 ## Other rules
 - Events after `now` are ignored. The window leaves out its first instant and includes `now`.
+- Times are read to the microsecond, so events that differ by less may count as at the same time.
 - Repeated lines all count, so a copy of a log doubles its events.
 - A slot starts with both bins until its first card. A refill with no card outstanding changes nothing, and a slot that ran out needs two.
 - When the picks empty a second bin, the next card is taken to be that bin's, even after a refill, unless the slot has had both bins again. Only one card is waited for at a time.

@@ -49,7 +49,7 @@ pub data Forecast {
   empty_at: Moment?,
 }
 
-// The events may be in any order. Those at the same time are applied in the order given.
+// The events may be in any order.
 pub fn Forecast.new(slot: Slot, events: [Event], now: Moment, window: Window) -> Forecast {
   claim result.slot == slot
   claim history.supports(events, result, now, window)
@@ -58,13 +58,13 @@ pub fn Forecast.new(slot: Slot, events: [Event], now: Moment, window: Window) ->
 
   var so_far = events.filter(event => event.at <= now)
   spec unsorted = so_far
-  so_far.sort_by_int(event => event.at.micros())
+  so_far.sort_by_int(event => event.turn())
   prove so_far == history.in_order(events, now) by {
     stable_sorts_agree(
       so_far,
       history.in_order(events, now),
       unsorted,
-      (a, b) => a.at.micros() < b.at.micros(),
+      (a, b) => history.comes_before(a, b),
     )
   }
 
@@ -96,6 +96,16 @@ pub fn Forecast.new(slot: Slot, events: [Event], now: Moment, window: Window) ->
 }
 
 pub fn Forecast.needs_bin(self) -> Bool { @stock is not :two_bins }
+
+// Events count in the order of their times. At one time, the pick that emptied a bin comes before
+// the bin's card, and the card before its refill.
+fn Event.turn(self) -> Int {
+  3 * @at.micros() + match @change {
+    :pick(_) => 0
+    :empty => 1
+    :refill => 2
+  }
+}
 
 fn Stock.after(self, event: Event, bin_size: Parts) -> Stock {
   match (self, event.change) {
@@ -169,5 +179,10 @@ pub proof fn order_of_reading_is_ignored(
 ) {
   require is_permutation(events, moved)
 
-  claim Forecast(slot, events, now, window) == Forecast(slot, moved, now, window)
+  claim if Forecast(slot, events, now, window) returns one
+      and Forecast(slot, moved, now, window) returns other {
+    one == other
+  }
+
+  history.ties_commute(history.in_order(events, now), history.in_order(moved, now), slot.bin_size)
 }

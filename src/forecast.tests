@@ -30,9 +30,20 @@ test "events are applied by their time, and those after now are left out" {
   expect forecast_of([(40, :empty), (61, :refill)]).stock == :second_bin(100)
 }
 
-test "events at the same time are applied in the order given" {
+test "at the same time, picks count first, then cards, then refills" {
   expect forecast_of([(40, :pick(10)), (40, :empty)]).stock == :second_bin(100)
-  expect forecast_of([(40, :empty), (40, :pick(10))]).stock == :second_bin(90)
+  expect forecast_of([(40, :empty), (40, :pick(10))]).stock == :second_bin(100)
+  expect forecast_of([(40, :refill), (40, :empty)]).stock == :two_bins
+  expect forecast_of([(30, :empty), (40, :refill), (40, :pick(100))]).stock == :second_bin(100)
+}
+
+test "a microsecond between two events outweighs their kinds" {
+  events = [
+    Event { at: minute(40), change: :refill },
+    Event { at: minute(40) + 1us, change: :empty },
+    Event { at: minute(40) + 2us, change: :pick(10) },
+  ]
+  expect Forecast(bolts, events, minute(60), 30m).stock == :second_bin(90)
 }
 
 test "an idle slot needs its bin, but has no empty time" {

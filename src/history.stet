@@ -21,13 +21,22 @@ pub spec fn picked(event: Event) -> Int {
   if event.change is :pick(parts) { parts } else { 0 }
 }
 
-// The events up to now, by their time. Those at the same time stay in the order given.
-pub spec fn in_order(events: [Event], now: Moment) -> [Event] {
-  events.filter(event => event.at <= now).sorted_by(event => event.at.micros())
+// Events count in the order of their times. At one time, it's picks, then cards, then refills.
+pub spec fn comes_before(a: Event, b: Event) -> Bool {
+  if a.at != b.at { return a.at < b.at }
+  (a.change, b.change) is (:pick(_), :empty | :refill) | (:empty, :refill)
 }
 
-// How many bins are empty, the parts taken since that changed, and when it did. `is_unscanned` says
-// that the picks have emptied a bin since the last card, and since the slot last had both.
+// The events up to now, in the order that they count.
+pub spec fn in_order(events: [Event], now: Moment) -> [Event] {
+  var history = events.filter(event => event.at <= now)
+  history.sort_with((a, b) => comes_before(a, b))
+  history
+}
+
+// How many bins are empty, the parts taken from a lone bin, and when the count last changed.
+// `is_unscanned` says that the picks have emptied a bin since the last card, and since the slot
+// last had both.
 pub spec data Tally { empty_bins: Int, taken: Int, since: Moment, is_unscanned: Bool }
 
 pub spec fn tally(history: [Event], bin_size: Int) -> Tally {
@@ -36,20 +45,21 @@ pub spec fn tally(history: [Event], bin_size: Int) -> Tally {
 
   event = history.last()
     else return Tally { empty_bins: 0, taken: 0, since: Moment.epoch(), is_unscanned: false }
-  before = tally(history[..history.size - 1], bin_size)
-  if event.change is :empty and before.is_unscanned {
-    return Tally { ..before, is_unscanned: false }
-  }
+  tally(history[..history.size - 1], bin_size).after(event, bin_size)
+}
 
-  taken = before.taken + picked(event)
+spec fn Tally.after(self, event: Event, bin_size: Int) -> Tally {
+  if event.change is :empty and @is_unscanned { return Tally { ..self, is_unscanned: false } }
+
+  taken = if @empty_bins == 1 { @taken + picked(event) } else { 0 }
   empty_bins = match event.change {
-    :empty => min(before.empty_bins + 1, 2)
-    :refill => max(before.empty_bins - 1, 0)
-    :pick(_) => if before.empty_bins == 1 and taken >= bin_size { 2 } else { before.empty_bins }
+    :empty => min(@empty_bins + 1, 2)
+    :refill => max(@empty_bins - 1, 0)
+    :pick(_) => if @empty_bins == 1 and taken >= bin_size { 2 } else { @empty_bins }
   }
 
-  if empty_bins == before.empty_bins { return Tally { ..before, taken } }
-  is_unscanned = empty_bins > 0 and (before.is_unscanned or event.change is :pick(_))
+  if empty_bins == @empty_bins { return Tally { ..self, taken } }
+  is_unscanned = empty_bins > 0 and (@is_unscanned or event.change is :pick(_))
   Tally { empty_bins, taken: 0, since: event.at, is_unscanned }
 }
 
@@ -83,6 +93,7 @@ pub proof fn no_card_is_overlooked(
 
   history = in_order(events, now)
   card_is_counted(history, forecast.slot.bin_size, card, now)
+  sorting_keeps_the_picks(events, card.at.micros(), now)
 }
 
 // No bin is sent to a slot that hasn't had a card, and no slot has run out at a time that's to

@@ -15,8 +15,9 @@ with Fs, Disk, FileInfo, FileControl = FakeDisk.new()
 const shift_start = Moment.from_seconds(1_799_308_800)
 const shift_length = 20
 
-// Both lists are in sorted order, which puts capitals first, and 10 before 9.
 const file_names: List<Text> = ["Press.CSV", "line-10.csv", "line-9.csv"]
+
+// These are in sorted order, which puts capitals first, and 10 before 9.
 const slot_ids: List<Text> = ["B10", "B9", "Z", "a", "ü"]
 
 type Kind = pick | empty | refill
@@ -78,13 +79,13 @@ fn Shift.plan(self) -> Plan {
   }
 }
 
-// The slot's lines up to now, by time, then by file name, and then as they were written.
+// The slot's lines up to now, by time, and at each time picks, then cards, then refills.
 fn Shift.history(self, slot: Slot) -> List<Line> {
   own = @lines.filter(line => line.slot == slot.id)
   var history = List<Line>()
   for second in 0..=@now {
-    for name in file_names {
-      history.append(own.filter(line => line.second == second and line.file == name))
+    for kind in [Kind.pick, :empty, :refill] {
+      history.append(own.filter(line => line.second == second and line.kind == kind))
     }
   }
 

@@ -3,7 +3,7 @@
 part of history
 
 proof fn card_is_counted(history: [Event], bin_size: Int, card: Event, now: Moment) {
-  require history.sorted((a, b) => a.at.micros() < b.at.micros())
+  require history.sorted((a, b) => comes_before(a, b))
   require history.has(card) and card.change is :empty
   require every event in history { not (event.change is :refill and card.at <= event.at) }
 
@@ -16,10 +16,50 @@ proof fn card_is_counted(history: [Event], bin_size: Int, card: Event, now: Mome
   if earlier.has(card) { card_is_counted(earlier, bin_size, card, now) }
 }
 
+proof fn sorting_keeps_the_picks(events: [Event], after: Int, now: Moment) {
+  claim picked_between(in_order(events, now), after, now.micros())
+    == picked_between(events, after, now.micros())
+
+  permutation_sum(
+    in_order(events, now),
+    events.filter(event => event.at <= now),
+    event => if after < event.at.micros() <= now.micros() { picked(event) } else { 0 },
+  )
+}
+
 proof fn empty_bins_have_causes(history: [Event], bin_size: Int, now: Moment) {
   require every event in history { event.at <= now }
 
   claim if tally(history, bin_size).empty_bins > 0 {
     tally(history, bin_size).since <= now and any event in history { event.change is :empty }
+  }
+}
+
+// Only picks can tie and differ, and they come to the same in any order.
+pub proof fn ties_commute(history: [Event], other: [Event], bin_size: Int) {
+  require is_permutation(history, other)
+  require history.sorted((a, b) => comes_before(a, b)), other.sorted((a, b) => comes_before(a, b))
+
+  claim tally(history, bin_size) == tally(other, bin_size)
+
+  if history.last() is some(last) and other.find(last) is some(at) {
+    tie_can_go_last(other, at, bin_size)
+    ties_commute(history[..history.size - 1], other.without(at), bin_size)
+  }
+}
+
+proof fn tie_can_go_last(history: [Event], at: Int, bin_size: Int) {
+  require 0 <= at < history.size
+  require every i in at..history.size {
+    not comes_before(history[at], history[i]) and not comes_before(history[i], history[at])
+  }
+
+  claim tally(history, bin_size)
+    == tally(history.without(at), bin_size).after(history[at], bin_size)
+
+  if at < history.size - 1 {
+    earlier = history[..history.size - 1]
+    tie_can_go_last(earlier, at, bin_size)
+    prove history.without(at) == earlier.without(at) + [history[history.size - 1]]
   }
 }

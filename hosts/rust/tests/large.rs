@@ -80,7 +80,7 @@ fn many_moves_follow_many_lost_slots() {
     let mut lines = String::new();
     for index in 0..SLOTS {
         let parts = if index < 2_400 { 50 } else { 100 };
-        writeln!(lines, "2027-01-07T07:59:00Z,S{index},,empty").unwrap();
+        writeln!(lines, "2027-01-07T07:58:00Z,S{index},,empty").unwrap();
         writeln!(lines, "2027-01-07T07:59:00Z,S{index},{parts},pick").unwrap();
     }
     folder.write("line.csv", &lines);
