@@ -45,6 +45,10 @@ fn saved(left: u32, until: Str, margin: Duration) -> Outcome {
   Outcome { stock: :second_bin(left), empty_at: at(until), margins: [margin] }
 }
 
+fn lost(ran_out: Str, minutes: Int) -> Outcome {
+  Outcome { stock: :ran_out(at(ran_out)), empty_at: at(ran_out), shortfalls: [:minutes(minutes)] }
+}
+
 test "a pick at the time of a card comes from the first bin, wherever they're written" {
   var lines: List<Text> = [card("07:50:00"), pick("07:50:00", 100)]
   if each(false, true) { lines.reverse() }
@@ -61,4 +65,46 @@ test "a pick at the time of a card comes from the first bin, wherever they're wr
 test "a refill at the time of a card answers it, even if it's written first" {
   write_log("line.csv", [pick("07:45:00", 60), refill("07:50:00"), card("07:50:00")])
   expect outcome() == Outcome { stock: :two_bins }
+}
+
+test "a card that's scanned again a second later leaves the second bin alone" {
+  write_log("line.csv", [card("07:40:00"), card("07:40:01"), pick("07:50:00", 60)])
+  expect outcome() == saved(40, "08:20:00", 18m + 30s)
+}
+
+test "a card 30 seconds after the last that counted isn't a repeat" {
+  write_log("line.csv", [
+    card("07:40:00"),
+    card("07:40:20"),
+    card("07:40:30"),
+    pick("07:50:00", 60),
+  ])
+  expect outcome() == lost("07:40:30", 21)
+}
+
+test "a repeat may be in another log, or come after picks" {
+  write_log("a.csv", [card("07:40:00")])
+  write_log("b.csv", [
+    card("07:40:00"),
+    pick("07:40:10", 10),
+    card("07:40:29"),
+    pick("07:50:00", 50),
+  ])
+  expect outcome() == saved(40, "08:20:00", 18m + 30s)
+}
+
+test "a card that follows a refill isn't a repeat" {
+  write_log("line.csv", [
+    card("07:40:00"),
+    refill("07:40:10"),
+    card("07:40:20"),
+    pick("07:50:00", 60),
+  ])
+  expect outcome() == saved(40, "08:20:00", 18m + 30s)
+}
+
+test "a second bin's late card may be repeated too" {
+  write_log("a.csv", [card("07:20:00"), pick("07:35:00", 100), refill("07:40:00")])
+  write_log("b.csv", [card("07:41:00"), card("07:41:02"), pick("07:50:00", 50)])
+  expect outcome() == saved(50, "08:10:00", 8m + 30s)
 }
