@@ -186,3 +186,27 @@ pub proof fn order_of_reading_is_ignored(
 
   history.ties_commute(history.in_order(events, now), history.in_order(moved, now), slot.bin_size)
 }
+
+// Scanning a card again within 30 seconds, and before a refill, changes nothing. The first scan is
+// 30 seconds or more after any earlier card, so that it's no repeat itself.
+pub proof fn second_scan_is_ignored(
+  slot: Slot,
+  events: [Event],
+  card: Event,
+  again: Event,
+  more: [Event],
+  now: Moment,
+  window: Window,
+) {
+  require events.has(card) and more == events + [again]
+  require card.change is :empty and again.change is :empty and 0s <= again.at - card.at < 30s
+  require every event in events {
+    not (event.change is :empty and 0s < card.at - event.at < 30s)
+      and not (event.change is :refill and card.at <= event.at < again.at)
+  }
+
+  claim if Forecast(slot, events, now, window) returns once
+      and Forecast(slot, more, now, window) returns twice {
+    once == twice
+  }
+}

@@ -13,12 +13,27 @@ data Shelf {
   // A first bin's card is scanned at once. A second bin's may wait, or be lost, but isn't scanned
   // once the slot has both bins again, or has run out again.
   has_waiting_card: Bool = false,
+  // A card may be scanned again until this time. Another bin's isn't scanned until then, since no
+  // log could tell the two apart.
+  card_in_hand_until: Moment = Moment.epoch(),
   log: List<Event> = [],
 }
 
-type Step = pick_one | pick_the_rest | refill | scan_card | lose_card
+type Step = pick_one | pick_the_rest | refill | scan_card | scan_again | lose_card
+
+// How long it is from one step to the next.
+table Pause | length: Duration {
+  brief     | 1s
+  short     | 14s
+  long      | 1m
+}
 
 fn Shelf.record(edit self, at: Moment, change: Change) { @log.push(Event { at, change }) }
+
+fn Shelf.scan(edit self, at: Moment) {
+  @record(at, :empty)
+  @card_in_hand_until = at + 30s
+}
 
 fn Shelf.pick(edit self, at: Moment, parts: u32) {
   @record(at, :pick(parts))
@@ -27,7 +42,7 @@ fn Shelf.pick(edit self, at: Moment, parts: u32) {
 
   _ = @bins.remove(0)
   @last_emptied = at
-  if @bins.is_empty() { @has_waiting_card = true } else { @record(at, :empty) }
+  if @bins.is_empty() { @has_waiting_card = true } else { @scan(at) }
 }
 
 // A step that can't be taken now does nothing.
@@ -37,12 +52,14 @@ fn Shelf.act(edit self, at: Moment, step: Step) {
     :pick_the_rest if not @bins.is_empty() => @pick(at, @bins[0])
     :refill if @bins.is_empty() or (@bins.size == 1 and not @has_waiting_card) => {
       @bins.push(bolts.bin_size)
+      @card_in_hand_until = at
       @record(at, :refill)
     }
-    :scan_card if @has_waiting_card => {
+    :scan_card if @has_waiting_card and at >= @card_in_hand_until => {
       @has_waiting_card = false
-      @record(at, :empty)
+      @scan(at)
     }
+    :scan_again if at < @card_in_hand_until => @record(at, :empty)
     :lose_card => @has_waiting_card = false
     else => {}
   }
@@ -56,10 +73,10 @@ fn Shelf.stock(self) -> Stock {
   }
 }
 
-fn check_steps(steps: [Step]) {
-  var shelf = Shelf {}
-  for minute, step in steps {
-    now = Moment.epoch() + 1m * minute
+fn check_steps(steps: [(Pause, Step)]) {
+  var shelf = Shelf {}, now = Moment.epoch()
+  for (pause, step) in steps {
+    now += pause.length
     shelf.act(now, step)
     expect (shelf.log, Forecast(bolts, shelf.log, now, 1h).stock) == (shelf.log, shelf.stock())
   }
@@ -67,10 +84,15 @@ fn check_steps(steps: [Step]) {
 
 test "a forecast has the stock that's really on the shelf" {
   var rng = random.new(0)
-  for _ in 0..1000 {
-    check_steps(List.filled_by(40, _ => Step.all[rng.below(Step.all.size)]))
+  for _ in 0..2000 {
+    check_steps(
+      List.filled_by(
+        40,
+        _ => (Pause.all[rng.below(Pause.all.size)], Step.all[rng.below(Step.all.size)]),
+      )
+    )
   }
 }
 
 // `stet test --for` keeps this one looking at new steps.
-test "so does one after any other steps" (steps: List<Step>) { check_steps(steps) }
+test "so does one after any other steps" (steps: List<(Pause, Step)>) { check_steps(steps) }
