@@ -7,7 +7,6 @@ SPEC.md leaves these open. Each says what the library does for now.
 - **Who restocks an unsaveable slot?** The spec keeps it off every loop, so the plan sends nobody, even though the slot still needs its bin. The dashboard has to call for one.
 - **May a runner cut a loop short?** No. A route is a one-way lap from the dock back to the dock, and each loop walks all of it, stopping only where it has a bin to leave.
 - **What about a bin that's already on a cart?** The logs don't say, so a slot stays in the plan until its refill is logged. A call that's made while its runner is out plans another bin for it, or calls it unsaveable. The alternative is an event for a bin that leaves the dock.
-- **What if a card isn't scanned, or is scanned twice?** Cards are taken at their word. Picks alone never empty a first bin, and a second card before a refill means that the second bin is empty too. So a double scan takes a slot off the loops as run out. The alternative is to ignore a card that comes with no picks since the last.
 - **How recent is "recent"?** The caller gives a window. Idle time in it counts, so the rate reads low for one window after a break or the start of a shift. Five minutes in, a 30-minute window gives a slot 30 minutes when it has 5. The alternative is to measure from the first pick in the window.
 
 ## Rules that always hold
@@ -17,13 +16,15 @@ SPEC.md leaves these open. Each says what the library does for now.
 4. A slot's projected empty time never moves later when its rate of use rises.
 5. A runner is never sent out before now, before they're at the dock, or before they're back from their last loop and have loaded the cart.
 6. Renaming logs, or moving whole lines within or between them, never changes a forecast, a loop or the unsaveable slots.
+7. A repeat of a card changes nothing, and a slot with a card and no refill at that time or since still needs a bin.
+8. One more pick in the logs never makes a slot last longer.
 
 ## Other rules
 - Events after `now` are ignored. The window leaves out its first instant and includes `now`.
 - Times are read to the microsecond, so events that differ by less may count as at the same time.
-- Repeated lines all count, so a copy of a log doubles its events.
-- A slot starts with both bins until its first card. A refill with no card outstanding changes nothing, and a slot that ran out needs two.
-- When the picks empty a second bin, the next card is taken to be that bin's, even after a refill, unless the slot has had both bins again. Only one card is waited for at a time.
+- A copy of a log doubles its picks and refills. Its cards are repeats.
+- A slot starts with both bins until its first card, so picks alone never empty a first bin. Another card before a refill means that the second bin is empty too, unless it's a repeat. A refill with no card outstanding changes nothing, and a slot that ran out needs two.
+- When the picks empty a second bin, the next card that isn't a repeat is taken to be that bin's, even after a refill, unless the slot has had both bins again. Only one card is waited for at a time.
 - A slot that has run out is always unsaveable, and its shortfall counts from when it ran out.
 - A slot that needs a bin and has no recent picks has no empty time or margin. It's planned last.
 - A slot that needs a bin and is on no route is unsaveable, with `NoRoute` in place of minutes.

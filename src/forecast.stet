@@ -14,6 +14,9 @@ pub type WorkTime = Duration where it >= 0s
 // The latest Moment, in microseconds since 1970.
 pub const end_of_calendar = 1 << 59
 
+// A card that comes sooner than this after the last that counted is the same card, scanned again.
+const repeat_within = 30s
+
 // A place in the supermarket that holds one part in two bins.
 pub data Slot {
   // The name that the logs and the routes use for it.
@@ -72,9 +75,20 @@ pub fn Forecast.new(slot: Slot, events: [Event], now: Moment, window: Window) ->
   // even after a refill, and isn't news of another empty bin. Only one is waited for, or more picks
   // could hide more cards, and make the slot seem to last longer.
   var stock = Stock.two_bins, is_card_to_come = false
+
+  // When the last card that wasn't a repeat came, unless there's been a refill since.
+  var last_card: Moment? = none
   for done, event in so_far {
     invariant history.tally(so_far[..done], slot.bin_size).shows(stock, slot.bin_size)
     invariant history.tally(so_far[..done], slot.bin_size).is_unscanned == is_card_to_come
+    invariant history.tally(so_far[..done], slot.bin_size).last_card == last_card
+
+    match event.change {
+      :empty if last_card is some(at) and event.at - at < repeat_within => continue
+      :empty => last_card = event.at
+      :refill => last_card = none
+      :pick(_) => {}
+    }
 
     if event.change is :empty and is_card_to_come {
       is_card_to_come = false
@@ -187,8 +201,7 @@ pub proof fn order_of_reading_is_ignored(
   history.ties_commute(history.in_order(events, now), history.in_order(moved, now), slot.bin_size)
 }
 
-// Scanning a card again within 30 seconds, and before a refill, changes nothing. The first scan is
-// 30 seconds or more after any earlier card, so that it's no repeat itself.
+// Scanning a card again changes nothing.
 pub proof fn second_scan_is_ignored(
   slot: Slot,
   events: [Event],
@@ -199,14 +212,17 @@ pub proof fn second_scan_is_ignored(
   window: Window,
 ) {
   require events.has(card) and more == events + [again]
-  require card.change is :empty and again.change is :empty and 0s <= again.at - card.at < 30s
-  require every event in events {
-    not (event.change is :empty and 0s < card.at - event.at < 30s)
-      and not (event.change is :refill and card.at <= event.at < again.at)
-  }
+  require history.is_second_scan(events, card, again)
 
   claim if Forecast(slot, events, now, window) returns once
       and Forecast(slot, more, now, window) returns twice {
     once == twice
+  }
+
+  if again.at <= now {
+    history.one_more_event(events, again, more, now, slot.bin_size)
+    history.repeat_is_passed_over(history.in_order(events, now), card, again, slot.bin_size)
+  } else {
+    history.ties_commute(history.in_order(events, now), history.in_order(more, now), slot.bin_size)
   }
 }

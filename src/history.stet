@@ -36,19 +36,41 @@ pub spec fn in_order(events: [Event], now: Moment) -> [Event] {
 
 // How many bins are empty, the parts taken from a lone bin, and when the count last changed.
 // `is_unscanned` says that the picks have emptied a bin since the last card, and since the slot
-// last had both.
-pub spec data Tally { empty_bins: Int, taken: Int, since: Moment, is_unscanned: Bool }
+// last had both. `last_card` is the time of the last card that wasn't a repeat, until a refill.
+pub spec data Tally {
+  empty_bins: Int,
+  taken: Int,
+  since: Moment,
+  is_unscanned: Bool,
+  last_card: Moment?,
+}
 
 pub spec fn tally(history: [Event], bin_size: Int) -> Tally {
   claim 0 <= result.empty_bins <= 2 and result.taken >= 0
   claim if result.is_unscanned { result.empty_bins > 0 }
+  claim if result.last_card is not none { result.empty_bins > 0 }
 
-  event = history.last()
-    else return Tally { empty_bins: 0, taken: 0, since: Moment.epoch(), is_unscanned: false }
+  event = history.last() else return Tally {
+    empty_bins: 0,
+    taken: 0,
+    since: Moment.epoch(),
+    is_unscanned: false,
+    last_card: none,
+  }
+
   tally(history[..history.size - 1], bin_size).after(event, bin_size)
 }
 
 spec fn Tally.after(self, event: Event, bin_size: Int) -> Tally {
+  match event.change {
+    :pick(_) => @count(event, bin_size)
+    :empty if @last_card is some(at) and event.at - at < 30s => self
+    :empty => Tally { ..@count(event, bin_size), last_card: event.at }
+    :refill => Tally { ..@count(event, bin_size), last_card: none }
+  }
+}
+
+spec fn Tally.count(self, event: Event, bin_size: Int) -> Tally {
   if event.change is :empty and @is_unscanned { return Tally { ..self, is_unscanned: false } }
 
   taken = if @empty_bins == 1 { @taken + picked(event) } else { 0 }
@@ -60,7 +82,7 @@ spec fn Tally.after(self, event: Event, bin_size: Int) -> Tally {
 
   if empty_bins == @empty_bins { return Tally { ..self, taken } }
   is_unscanned = empty_bins > 0 and (@is_unscanned or event.change is :pick(_))
-  Tally { empty_bins, taken: 0, since: event.at, is_unscanned }
+  Tally { ..self, empty_bins, taken: 0, since: event.at, is_unscanned }
 }
 
 pub spec fn Tally.shows(self, stock: Stock, bin_size: Int) -> Bool {
@@ -72,6 +94,18 @@ pub spec fn Tally.shows(self, stock: Stock, bin_size: Int) -> Bool {
 }
 
 // The rest is about the harm that a wrong stock would do. It doesn't depend on how `tally` counts.
+
+// One card comes less than 30 seconds after another, with no refill between them. The first has no
+// card in the 30 seconds before it, so it's no repeat itself.
+pub spec fn is_second_scan(events: [Event], card: Event, again: Event) -> Bool {
+  card.change is :empty
+    and again.change is :empty
+    and 0s <= again.at - card.at < 30s
+    and every event in events {
+      not (event.change is :empty and 0s < card.at - event.at < 30s)
+        and not (event.change is :refill and card.at <= event.at < again.at)
+    }
+}
 
 // Until a refill follows a card, the slot needs a bin, and is never thought to hold more than a
 // full one less what's been picked since.

@@ -1,5 +1,5 @@
 // Compares `plan_refills` with a slow model that begins from the lines of the logs, and goes
-// through them a second at a time. The model is written from SPEC.md and NOTES.md, and calls none
+// through them a tick at a time. The model is written from SPEC.md and NOTES.md, and calls none
 // of the library's code.
 
 import random
@@ -11,7 +11,7 @@ import /src/routes { FakeFloor, Route, Travel }
 
 with Fs, Disk, FileInfo, FileControl = FakeDisk.new()
 
-// Times are in seconds since the start of the shift.
+// Times are in ticks since the start of the shift.
 const shift_start = Moment.from_seconds(1_799_308_800)
 const shift_length = 20
 
@@ -21,12 +21,19 @@ const file_names: List<Text> = ["Press.CSV", "line-10.csv", "line-9.csv"]
 const slot_ids: List<Text> = ["B10", "B9", "Z", "a", "ü"]
 
 type Kind = pick | empty | refill
-data Line { file: Text, second: Int, slot: Text, kind: Kind, quantity: Int }
+data Line { file: Text, tick: Int, slot: Text, kind: Kind, quantity: Int }
 
 // Each slot has a runner to itself, so that what the plan does for it follows from its forecast.
-data Shift { lines: List<Line>, slots: List<Slot>, now: Int, window: Duration, walk: Duration }
+data Shift {
+  lines: List<Line>,
+  slots: List<Slot>,
+  tick_length: Duration,
+  now: Int,
+  window: Duration,
+  walk: Duration,
+}
 
-fn moment(second: Int) -> Moment { shift_start + 1s * second }
+fn Shift.moment(self, tick: Int) -> Moment { shift_start + @tick_length * tick }
 
 // The numbers are small, so that there are many ties, and picks that just empty a bin.
 fn random_shift(seed: Int) -> Shift {
@@ -34,7 +41,7 @@ fn random_shift(seed: Int) -> Shift {
   for _ in 0..rng.below(60) {
     line = Line {
       file: file_names[rng.below(file_names.size)],
-      second: rng.below(shift_length),
+      tick: rng.below(shift_length),
       slot: slot_ids[rng.below(slot_ids.size)],
       kind: [Kind.pick, :pick, :pick, :pick, :empty, :empty, :refill][rng.below(7)],
       quantity: rng.below(5),
@@ -47,12 +54,16 @@ fn random_shift(seed: Int) -> Shift {
 
   var ids = slot_ids.filter(_ => rng.below(3) > 0)
   rng.shuffle(edit ids)
+
+  // Some cards come just soon enough to be repeats, and some just too late.
+  tick_length = [1s, 10s, 30s - 1us, 30s][rng.below(4)]
   Shift {
     lines,
-    slots: ids.map(id => Slot { id, bin_size: u32(1 + rng.below(12)), unloading: 1s }),
+    slots: ids.map(id => Slot { id, bin_size: u32(1 + rng.below(12)), unloading: tick_length }),
+    tick_length,
     now: rng.below(shift_length + 2),
-    window: [1us, 500ms, 1s, 10m][rng.below(4)] * (1 + rng.below(shift_length)),
-    walk: [1s, 1m][rng.below(2)] * rng.below(4),
+    window: [1us, tick_length / 2, tick_length, 10m][rng.below(4)] * (1 + rng.below(shift_length)),
+    walk: [tick_length, 1m][rng.below(2)] * rng.below(4),
   }
 }
 
@@ -60,7 +71,7 @@ fn Shift.plan(self) -> Plan {
   for name in file_names {
     var text: Text = "time,slot,quantity,event\n"
     for line in @lines.filter(line => line.file == name) {
-      text.add("{moment(line.second)},{line.slot},{line.quantity},{line.kind.name}\n")
+      text.add("{@moment(line.tick)},{line.slot},{line.quantity},{line.kind.name}\n")
     }
 
     Fs.write_file("logs/{name}", text)
@@ -75,7 +86,7 @@ fn Shift.plan(self) -> Plan {
   })
 
   with Travel = FakeFloor { legs: Map.of(@slots, slot => (routes.Place.slot(slot.id), @walk)) } {
-    plan_refills("logs", @slots, laps, moment(@now), @window)
+    plan_refills("logs", @slots, laps, @moment(@now), @window)
   }
 }
 
@@ -83,19 +94,34 @@ fn Shift.plan(self) -> Plan {
 fn Shift.history(self, slot: Slot) -> List<Line> {
   own = @lines.filter(line => line.slot == slot.id)
   var history = List<Line>()
-  for second in 0..=@now {
+  for tick in 0..=@now {
     for kind in [Kind.pick, :empty, :refill] {
-      history.append(own.filter(line => line.second == second and line.kind == kind))
+      history.append(own.filter(line => line.tick == tick and line.kind == kind))
     }
   }
 
   history
 }
 
+// A card is a repeat if it comes less than 30 seconds after the last card that wasn't a repeat,
+// with no refill between them.
+fn Shift.without_repeats(self, history: [Line]) -> List<Line> {
+  var kept = List<Line>()
+  for line in history {
+    is_repeat = line.kind == :empty
+      and kept.last_where(earlier => earlier.kind != :pick) is some(last)
+      and last.kind == :empty
+      and @moment(line.tick) < @moment(last.tick) + 30s
+    if not is_repeat { kept.push(line) }
+  }
+
+  kept
+}
+
 // Counts the bins that are empty, and takes parts out of the last one singly.
 fn Shift.stock(self, slot: Slot) -> Stock {
   var empty_bins = 0, taken = 0, last_emptied = 0, is_unscanned = false
-  for line in @history(slot) {
+  for line in @without_repeats(@history(slot)) {
     before = empty_bins
     match line.kind {
       :empty if is_unscanned => is_unscanned = false
@@ -108,7 +134,7 @@ fn Shift.stock(self, slot: Slot) -> Stock {
     }
 
     if empty_bins != 1 { taken = 0 }
-    if empty_bins > before { last_emptied = line.second }
+    if empty_bins > before { last_emptied = line.tick }
     if empty_bins > before and line.kind == :pick { is_unscanned = true }
     if empty_bins == 0 { is_unscanned = false }
   }
@@ -116,19 +142,19 @@ fn Shift.stock(self, slot: Slot) -> Stock {
   match empty_bins {
     0 => :two_bins
     1 => :second_bin(u32(slot.bin_size - taken))
-    else => :ran_out(moment(last_emptied))
+    else => :ran_out(@moment(last_emptied))
   }
 }
 
 fn Shift.forecast(self, slot: Slot) -> Forecast {
   parts = @history(slot)
-    .filter(line => line.kind == :pick and moment(line.second) > moment(@now) - @window)
+    .filter(line => line.kind == :pick and @moment(line.tick) > @moment(@now) - @window)
     .sum(line => line.quantity)
 
   stock = @stock(slot)
   empty_at: Moment? = match stock {
     :ran_out(at) => at
-    :second_bin(left) if parts > 0 => moment(@now) + @window * Int(left) / parts
+    :second_bin(left) if parts > 0 => @moment(@now) + @window * Int(left) / parts
     else => none
   }
 
@@ -140,7 +166,7 @@ type Outcome = restocked(Moment, Duration?) | short(Shortfall)
 
 fn Shift.outcomes(self, forecast: Forecast) -> List<Outcome> {
   if forecast.stock == :two_bins { return [] }
-  arrives = moment(@now) + @walk + forecast.slot.unloading
+  arrives = @moment(@now) + @walk + forecast.slot.unloading
   empty_at = forecast.empty_at else return [:restocked(arrives, none)]
   if arrives < empty_at { return [:restocked(arrives, empty_at - arrives)] }
 
@@ -175,7 +201,7 @@ fn check_shift(seed: Int) {
 }
 
 test "the plan is the one that the lines of the logs call for" {
-  for seed in 0..1000 { check_shift(seed) }
+  for seed in 0..2000 { check_shift(seed) }
 }
 
 // `stet test --for` keeps this one looking at new shifts.

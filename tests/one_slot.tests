@@ -103,6 +103,14 @@ test "a card that follows a refill isn't a repeat" {
   expect outcome() == saved(40, "08:20:00", 18m + 30s)
 }
 
+test "a refill is between two cards if it's at the time of the first, but not of the second" {
+  write_log("cards.csv", [card("07:40:00"), card("07:40:20")])
+  write_log("refills.csv", [refill("07:40:00")])
+  expect outcome().stock == :second_bin(100)
+  write_log("refills.csv", [refill("07:40:20")])
+  expect outcome().stock == :two_bins
+}
+
 test "a second bin's late card may be repeated too" {
   write_log("a.csv", [card("07:20:00"), pick("07:35:00", 100), refill("07:40:00")])
   write_log("b.csv", [card("07:41:00"), card("07:41:02"), pick("07:50:00", 50)])

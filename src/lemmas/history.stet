@@ -63,3 +63,68 @@ proof fn tie_can_go_last(history: [Event], at: Int, bin_size: Int) {
     prove history.without(at) == earlier.without(at) + [history[history.size - 1]]
   }
 }
+
+// The history with one more event, after all those that it doesn't come before.
+pub spec fn inserted(history: [Event], event: Event) -> [Event] {
+  if history.last() is some(last) and comes_before(event, last) {
+    return inserted(history[..history.size - 1], event) + [last]
+  }
+
+  history + [event]
+}
+
+proof fn insertion_keeps_order(history: [Event], event: Event) {
+  require history.sorted((a, b) => comes_before(a, b))
+
+  claim is_permutation(inserted(history, event), history + [event])
+  claim inserted(history, event).sorted((a, b) => comes_before(a, b))
+
+  if history.size > 0 { insertion_keeps_order(history[..history.size - 1], event) }
+}
+
+pub proof fn one_more_event(
+  events: [Event],
+  event: Event,
+  more: [Event],
+  now: Moment,
+  bin_size: Int,
+) {
+  require more == events + [event] and event.at <= now
+
+  claim tally(in_order(more, now), bin_size)
+    == tally(inserted(in_order(events, now), event), bin_size)
+
+  insertion_keeps_order(in_order(events, now), event)
+  ties_commute(in_order(more, now), inserted(in_order(events, now), event), bin_size)
+}
+
+pub proof fn repeat_is_passed_over(history: [Event], card: Event, again: Event, bin_size: Int) {
+  require history.sorted((a, b) => comes_before(a, b))
+  require history.has(card) and is_second_scan(history, card, again)
+
+  claim tally(inserted(history, again), bin_size) == tally(history, bin_size)
+
+  if comes_before(again, history[history.size - 1]) {
+    repeat_is_passed_over(history[..history.size - 1], card, again, bin_size)
+  } else {
+    first_scan_is_remembered(history, card, again, bin_size)
+  }
+}
+
+proof fn first_scan_is_remembered(history: [Event], card: Event, again: Event, bin_size: Int) {
+  require history.sorted((a, b) => comes_before(a, b))
+  require is_second_scan(history, card, again)
+  require every event in history { not comes_before(again, event) }
+
+  spec last_card = tally(history, bin_size).last_card
+  claim if history.has(card) { last_card == card.at }
+  claim if not history.has(card)
+      and last_card is some(at)
+      and history.all(event => not comes_before(card, event)) {
+    card.at - at >= 30s
+  }
+
+  if history.size > 0 {
+    first_scan_is_remembered(history[..history.size - 1], card, again, bin_size)
+  }
+}
