@@ -226,3 +226,43 @@ pub proof fn second_scan_is_ignored(
     history.ties_commute(history.in_order(events, now), history.in_order(more, now), slot.bin_size)
   }
 }
+
+// One more pick never moves a slot's empty time later, or to never.
+pub proof fn more_picks_never_last_longer(
+  slot: Slot,
+  events: [Event],
+  pick: Event,
+  more: [Event],
+  now: Moment,
+  window: Window,
+) {
+  require pick.change is :pick(_) and more == events + [pick]
+
+  claim if Forecast(slot, events, now, window) returns without
+      and Forecast(slot, more, now, window) returns with_pick
+      and without.empty_at is some(before) {
+    with_pick.empty_at is some(after) and after <= before
+  }
+
+  history.pick_never_adds_stock(events, pick, more, now, slot.bin_size)
+  if Forecast(slot, events, now, window) returns without
+      and Forecast(slot, more, now, window) returns with_pick {
+    prove without.rate.parts <= with_pick.rate.parts
+    faster_use_never_lasts_longer(without.stock, without.rate, with_pick.rate, now)
+    less_stock_never_lasts_longer(without.stock, with_pick.stock, with_pick.rate, now)
+  }
+}
+
+proof fn less_stock_never_lasts_longer(stock: Stock, less: Stock, rate: Rate, now: Moment) {
+  require match (stock, less) {
+    (:two_bins, _) => true
+    (:second_bin(left), :second_bin(fewer)) => fewer <= left
+    (:second_bin(_), :ran_out(at)) => at <= now
+    (:ran_out(at), :ran_out(sooner)) => sooner <= at
+    else => false
+  }
+
+  claim if stock.empty_at(rate, now) is some(before) {
+    less.empty_at(rate, now) is some(after) and after <= before
+  }
+}

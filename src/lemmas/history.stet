@@ -128,3 +128,45 @@ proof fn first_scan_is_remembered(history: [Event], card: Event, again: Event, b
     first_scan_is_remembered(history[..history.size - 1], card, again, bin_size)
   }
 }
+
+// It has no more on the shelf than the other, and later events can't change that. For that, the two
+// have to agree on which cards are repeats, and only its own lack can make it wait for a card.
+pub spec fn Tally.is_no_fuller(self, other: Tally) -> Bool {
+  @last_card == other.last_card
+    and @empty_bins >= other.empty_bins
+    and (@empty_bins > other.empty_bins or other.is_unscanned or not @is_unscanned)
+    and (@empty_bins != 1 or other.empty_bins != 1 or @taken >= other.taken)
+    and (other.empty_bins < 2 or @since <= other.since)
+}
+
+pub proof fn pick_never_adds_stock(
+  events: [Event],
+  pick: Event,
+  more: [Event],
+  now: Moment,
+  bin_size: Int,
+) {
+  require pick.change is :pick(_) and more == events + [pick]
+
+  claim tally(in_order(more, now), bin_size).is_no_fuller(tally(in_order(events, now), bin_size))
+
+  if pick.at <= now {
+    one_more_event(events, pick, more, now, bin_size)
+    pick_is_never_made_up(in_order(events, now), pick, bin_size)
+  } else {
+    ties_commute(in_order(events, now), in_order(more, now), bin_size)
+  }
+}
+
+proof fn pick_is_never_made_up(history: [Event], pick: Event, bin_size: Int) {
+  require history.sorted((a, b) => comes_before(a, b)) and pick.change is :pick(_)
+
+  claim tally(inserted(history, pick), bin_size).is_no_fuller(tally(history, bin_size))
+
+  if history.last() is some(last) and comes_before(pick, last) {
+    earlier = history[..history.size - 1]
+    pick_is_never_made_up(earlier, pick, bin_size)
+    insertion_keeps_order(earlier, pick)
+    empty_bins_have_causes(inserted(earlier, pick), bin_size, last.at)
+  }
+}
