@@ -114,7 +114,8 @@ test "whichever column is last, a cut line gives its own event, or is left out a
 
   last = each(0..cells.size)
   turned = cells[last + 1..] + cells[..last + 1]
-  names = turned.map(cell => cell.0).join(",")
+  (before, after) = each(("", ""), (" ", ""), ("", " "), ("\t", "\t"))
+  names = turned.map(cell => "{before}{cell.0}{after}").join(",")
   line = turned.map(cell => cell.1).join(",") + "\n"
   for size in 1..=line.size {
     logs = read_one("{names}\n{line[..size]}")

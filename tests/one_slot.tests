@@ -22,12 +22,13 @@ fn write_log(name: Str, lines: [Text]) {
   Fs.write_file("logs/{name}", "time,slot,quantity,event\n{lines.join("")}")
 }
 
-// All that the plan says about A.
+// What the plan says about A and its logs.
 data Outcome {
   stock: Stock,
   empty_at: Moment? = none,
   margins: List<Duration?> = [],
   shortfalls: List<Shortfall> = [],
+  unfinished_logs: List<Text> = [],
 }
 
 fn outcome() -> Outcome {
@@ -38,6 +39,7 @@ fn outcome() -> Outcome {
     empty_at: plan.forecasts[0].empty_at,
     margins: plan.timetables[0].loops.flat_map(lap => lap.stops.map(stop => stop.margin)),
     shortfalls: plan.unsaveable.map(lost => lost.shortfall),
+    unfinished_logs: plan.unfinished_logs,
   }
 }
 
@@ -115,4 +117,13 @@ test "a second bin's late card may be repeated too" {
   write_log("a.csv", [card("07:20:00"), pick("07:35:00", 100), refill("07:40:00")])
   write_log("b.csv", [card("07:41:00"), card("07:41:02"), pick("07:50:00", 50)])
   expect outcome() == saved(50, "08:10:00", 8m + 30s)
+}
+
+test "a pick that's cut short is left out, even under a header with spaces" {
+  Fs.write_file(
+    "logs/a.csv",
+    "time, slot, event, quantity\n2027-01-07T07:40:00Z,A,empty,\n2027-01-07T07:50:00Z,A,pick,6",
+  )
+  expect outcome()
+    == Outcome { stock: :second_bin(100), margins: [none], unfinished_logs: ["a.csv"] }
 }
