@@ -1,13 +1,7 @@
 # Notes
 
 ## Open questions
-SPEC.md leaves these open. Each says what the library does for now.
-
-- **How hard should it try before it calls a slot unsaveable?** It makes one pass, and moves at most one other slot to make room. Where five busy runners share 100 slots that could all be saved, it gives up on one or more in 79 markets of 100. No quick method is exact, so the choice is a search with a time limit, or treating "unsaveable" as "not saved by this plan".
-- **Who restocks an unsaveable slot?** The spec keeps it off every loop, so the plan sends nobody, even though the slot still needs its bin. The dashboard has to call for one.
-- **May a runner cut a loop short?** No. A route is a one-way lap from the dock back to the dock, and each loop walks all of it, stopping only where it has a bin to leave.
-- **What about a bin that's already on a cart?** The logs don't say, so a slot stays in the plan until its refill is logged. A call that's made while its runner is out plans another bin for it, or calls it unsaveable. The alternative is an event for a bin that leaves the dock.
-- **How recent is "recent"?** The caller gives a window. Idle time in it counts, so the rate reads low for one window after a break or the start of a shift. Five minutes in, a 30-minute window gives a slot 30 minutes when it has 5. The alternative is to measure from the first pick in the window.
+None.
 
 ## Rules that always hold
 1. A slot on a loop has its bin before its second bin's projected empty time, counting the walk along the route and all the unloading up to and at its stop.
@@ -18,6 +12,7 @@ SPEC.md leaves these open. Each says what the library does for now.
 6. Renaming logs, or moving whole lines within or between them, never changes a forecast, a loop or the unsaveable slots.
 7. A repeat of a card changes nothing, and a slot with a card and no refill at that time or since still needs a bin.
 8. One more pick in the logs never makes a slot last longer.
+9. The same input always gives the same plan, so no search has a time limit.
 
 ## Other rules
 - Events after `now` are ignored. The window leaves out its first instant and includes `now`.
@@ -32,6 +27,7 @@ SPEC.md leaves these open. Each says what the library does for now.
 - The more urgent slot is the one that a cart has to leave sooner for, by its quickest route. On a tie, it's the earlier in the slot list.
 - A shortfall is measured to the soonest delivery that keeps the more urgent slots on time, as they were planned when its turn came. If joining or following the finished plan's loops would be sooner, it's measured to that. It's rounded up, and a bin that would come just as the slot empties is 1 minute short.
 - Loops leave as early as they can, and no safety margin is kept: a stop may be only just in time.
+- A route is a one-way lap from the dock back to the dock. Every loop walks all of it, and stops only where it has a bin to leave.
 - A route may pass a slot more than once, and routes may share slots. A runner has one route.
 - A log's four columns are found by name, others are ignored, and cells are trimmed. A log that isn't empty needs that header, and its lines end in LF or CR LF.
 - A log is strict CSV, even in the columns that are ignored: no two have the same name, and a cell with a quote in it is quoted. A quoted cell may span lines, and nothing inside it is an event. A log that ends past the first line of an open one fails the call.
