@@ -247,7 +247,6 @@ pub proof fn more_picks_never_last_longer(
   history.pick_never_adds_stock(events, pick, more, now, slot.bin_size)
   if Forecast(slot, events, now, window) returns without
       and Forecast(slot, more, now, window) returns with_pick {
-    prove without.rate.parts <= with_pick.rate.parts
     faster_use_never_lasts_longer(without.stock, without.rate, with_pick.rate, now)
     less_stock_never_lasts_longer(without.stock, with_pick.stock, with_pick.rate, now)
   }

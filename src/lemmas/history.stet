@@ -153,8 +153,6 @@ pub proof fn pick_never_adds_stock(
   if pick.at <= now {
     one_more_event(events, pick, more, now, bin_size)
     pick_is_never_made_up(in_order(events, now), pick, bin_size)
-  } else {
-    ties_commute(in_order(events, now), in_order(more, now), bin_size)
   }
 }
 
