@@ -1,5 +1,7 @@
 // Works out, from what has happened at a slot, how fast it's being used and when it will be empty.
 
+part lemmas/forecast
+
 import ./history
 
 // How many parts are in a bin that isn't empty.
@@ -249,19 +251,5 @@ pub proof fn more_picks_never_last_longer(
       and Forecast(slot, more, now, window) returns with_pick {
     faster_use_never_lasts_longer(without.stock, without.rate, with_pick.rate, now)
     less_stock_never_lasts_longer(without.stock, with_pick.stock, with_pick.rate, now)
-  }
-}
-
-proof fn less_stock_never_lasts_longer(stock: Stock, less: Stock, rate: Rate, now: Moment) {
-  require match (stock, less) {
-    (:two_bins, _) => true
-    (:second_bin(left), :second_bin(fewer)) => fewer <= left
-    (:second_bin(_), :ran_out(at)) => at <= now
-    (:ran_out(at), :ran_out(sooner)) => sooner <= at
-    else => false
-  }
-
-  claim if stock.empty_at(rate, now) is some(before) {
-    less.empty_at(rate, now) is some(after) and after <= before
   }
 }
