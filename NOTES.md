@@ -4,15 +4,17 @@
 None.
 
 ## Rules that always hold
-1. A slot on a loop has its bin before its second bin's projected empty time, counting the walk along the route and all the unloading up to and at its stop.
-2. No loop carries more bins than its cart holds.
-3. Every slot whose first bin is empty is on exactly one loop or listed as unsaveable, never both. No other slot is on either.
+1. A slot that a loop stops at has its bin before its second bin's projected empty time, counting the walk along the route and all the unloading up to and at its stop, late bins' too.
+2. No loop carries more bins than its cart holds, stops and late bins together.
+3. Every slot whose first bin is empty is a stop on exactly one loop or listed as unsaveable, never both. No other slot is either. A late bin isn't a stop.
 4. A slot's projected empty time never moves later when its rate of use rises.
 5. A runner is never sent out before now, before they're at the dock, or before they're back from their last loop and have loaded the cart.
 6. Renaming logs, or moving whole lines within or between them, never changes a forecast, a loop or the unsaveable slots.
 7. A repeat of a card changes nothing, and a slot with a card and no refill at that time or since still needs a bin.
 8. One more pick in the logs never makes a slot last longer.
 9. The same input always gives the same plan, so no search has a time limit.
+10. Late bins never cost a slot that's saved without them. It keeps its runner, and is restocked before it's empty.
+11. When late bins are asked for, each unsaveable slot on a route gets exactly one for each of its bins that's empty now, and no other slot gets any. Otherwise there are none.
 
 ## Other rules
 - Events after `now` are ignored. The window leaves out its first instant and includes `now`.
@@ -23,9 +25,14 @@ None.
 - A slot that has run out is always unsaveable, and its shortfall counts from when it ran out.
 - A slot that needs a bin and has no recent picks has no empty time or margin. It's planned last.
 - A slot that needs a bin and is on no route is unsaveable, with `NoRoute` in place of minutes.
-- A slot isn't unsaveable if it could join a planned loop, or have one of its own before or after any, with nothing late.
+- Before late bins are placed, a slot isn't unsaveable if it could join a planned loop, or have one of its own before or after any, with nothing late.
 - The more urgent slot is the one that a cart has to leave sooner for, by its quickest route. On a tie, it's the earlier in the slot list.
-- A shortfall is measured to the soonest delivery that keeps the more urgent slots on time, as they were planned when its turn came. If joining or following the finished plan's loops would be sooner, it's measured to that. It's rounded up, and a bin that would come just as the slot empties is 1 minute short.
+- Without late bins, a shortfall is measured to the soonest delivery that keeps the more urgent slots on time, as they were planned when its turn came. If joining or following the finished plan's loops would be sooner, it's measured to that. With them, it's measured to the slot's earliest late bin in the finished plan. It's rounded up, and a bin that would come just as the slot empties is 1 minute short.
+- Late bins are added to the plan that's made without them. Slots take turns by their empty time, and then in the order of the slot list. All the first late bins are placed, and then the second ones.
+- A late bin can go with any runner who passes its slot, at any pass. It joins a loop that has room, gets a new loop after the runner's last, or, if it's a first one, takes a stop's place on a full loop. It takes the way that unloads it soonest and leaves every stop in time. Ties go to the earlier route, then loop, then pass.
+- Only a loop's stop with the latest empty time can give way. No empty time counts as latest, and on a tie it's the later in the slot list. It keeps its runner and its place on the route, and moves to the first later loop that has room and leaves every stop in time, or else to a new last loop.
+- A late bin may hold up those that were placed before it, even one that would have been in time, but never takes their place. One that's in time in the finished plan is an ordinary stop, and its slot isn't unsaveable.
+- A route is refused as too long if a loop for each slot that it passes would run past the end of the calendar. With late bins, that's two loops for each.
 - Loops leave as early as they can, and no safety margin is kept: a stop may be only just in time.
 - A route is a one-way lap from the dock back to the dock. Every loop walks all of it, and stops only where it has a bin to leave.
 - A route may pass a slot more than once, and routes may share slots. A runner has one route.
