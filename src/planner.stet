@@ -150,7 +150,7 @@ pub fn assign(forecasts: [Forecast], courses: [Course]) -> (List<Timetable>, Lis
     }
   }
 
-  timetables = planner.schedules.map(schedule => Timetable(schedule))
+  timetables = planner.schedules.map(schedule => Timetable(schedule, forecasts))
   prove every runner, timetable in timetables {
     rules.is_sound(timetable, courses[runner], forecasts)
   } by {

@@ -1,4 +1,4 @@
-// A runner's schedule as the caller sees it, with a time for each departure and each stop.
+// A runner's schedule as the caller sees it, with a time for each departure and each bin.
 
 part lemmas/timetable
 
@@ -11,14 +11,16 @@ import ./trip { Job, Trip, no_deadline }
 // One runner's next loops, in the order that they leave.
 pub data Timetable { runner: Text, loops: List<Loop> }
 
-// One lap of the route, which carries a bin for each of its stops.
+// One lap of the route, which carries a bin for each of its stops, and its late bins.
 pub data Loop {
   // When the loaded cart leaves the dock.
   departs_at: Moment,
   // When it's back at the dock.
   returns_at: Moment,
-  // In the order of the route.
+  // The slots that it saves, in the order of the route.
   stops: List<Stop>,
+  // In the order of the route. There are none unless they were asked for.
+  late_bins: List<LateBin> = [],
 }
 
 pub data Stop {
@@ -32,6 +34,18 @@ pub data Stop {
   restocked_at: Moment,
   // The time from then until the slot's projected empty time, if it has one.
   margin: Duration?,
+}
+
+// A bin for an unsaveable slot, which is empty by the time that it comes.
+pub data LateBin {
+  // The slot's id.
+  slot: Text,
+  // Where the slot is in the slot list, and in the plan's forecasts.
+  slot_index: Size,
+  // Where the slot is in the route's slots.
+  position: Size,
+  // When the bin has been unloaded.
+  restocked_at: Moment,
 }
 
 pub spec fn Timetable.shows(self, schedule: Schedule) -> Bool {
@@ -68,7 +82,7 @@ spec fn Stop.shows(self, course: Course, trip: Trip, at: Int, departs: Int) -> B
     }
 }
 
-pub fn Timetable.new(schedule: Schedule) -> Timetable {
+pub fn Timetable.new(schedule: Schedule, forecasts: [Forecast]) -> Timetable {
   claim result.shows(schedule)
 
   course = schedule.course
@@ -76,33 +90,36 @@ pub fn Timetable.new(schedule: Schedule) -> Timetable {
   for index, trip in schedule.trips {
     invariant loops.size == index and departs == departure(course, schedule.trips, index)
 
-    loops.push(Loop(course, trip, departs))
+    loops.push(Loop(course, trip, departs, forecasts))
     departs += schedule.turnaround(trip)
   }
 
   Timetable { runner: course.route.runner, loops }
 }
 
-fn Loop.new(course: Course, trip: Trip, departs: Int) -> Loop {
+// A bin that comes before its slot is empty is a stop, even if it was planned as a late one.
+fn Loop.new(course: Course, trip: Trip, departs: Int, forecasts: [Forecast]) -> Loop {
   claim result.shows(course, trip, departs)
 
-  var stops = List<Stop>(), unloading = 0
+  var stops = List<Stop>(), late_bins = List<LateBin>(), unloading = 0
   for index, job in trip.jobs {
     invariant stops.size == index and unloading == trip.jobs[..index].sum(done => done.unloading)
     invariant every at, stop in stops { stop.shows(course, trip, at, departs) }
 
     unloading += job.unloading
-    restocked = departs + job.walk + unloading
-    stops.push(Stop {
-      slot: course.route.slots[job.position],
-      slot_index: job.slot_index,
-      position: job.position,
-      restocked_at: moment(restocked),
-      margin: if job.deadline == no_deadline { none } else { (job.deadline - restocked) * 1us },
-    })
+    (slot, slot_index, position) = (course.route.slots[job.position], job.slot_index, job.position)
+    restocked_at = moment(departs + job.walk + unloading)
+    empty_at = forecasts[slot_index].empty_at
+    if empty_at is some(at) and at <= restocked_at {
+      late_bins.push(LateBin { slot, slot_index, position, restocked_at })
+    } else {
+      margin = empty_at.map(at => at - restocked_at)
+      stops.push(Stop { slot, slot_index, position, restocked_at, margin })
+    }
   }
 
-  Loop { departs_at: moment(departs), returns_at: moment(departs + course.lap + unloading), stops }
+  returns_at = moment(departs + course.lap + unloading)
+  Loop { departs_at: moment(departs), returns_at, stops, late_bins }
 }
 
 fn moment(micros: Int) -> Moment {

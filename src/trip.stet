@@ -7,7 +7,15 @@ import ./routes { Course }
 pub const no_deadline = end_of_calendar + 1
 
 // A bin to leave at a position on a route, strictly before its deadline.
-pub data Job { slot_index: Size, position: Size, walk: Int, unloading: Int, deadline: Int }
+pub data Job {
+  slot_index: Size,
+  position: Size,
+  walk: Int,
+  unloading: Int,
+  deadline: Int,
+  // It's for a slot that was given up on, so it has no deadline.
+  is_late_bin: Bool = false,
+}
 
 pub type Trip {
   // In the order of the route.
@@ -37,7 +45,8 @@ pub spec fn Job.is_real(self, course: Course, forecasts: [Forecast]) -> Bool {
     and @walk == waypoint.walk
     and course.route.slots.get(@position) == forecast.slot.id
     and @unloading == forecast.slot.unloading.micros()
-    and @deadline == if forecast.empty_at is some(at) { at.micros() } else { no_deadline }
+    and @deadline
+      == if forecast.empty_at is some(at) and not @is_late_bin { at.micros() } else { no_deadline }
 }
 
 // With no other job on the cart, leaving the dock at this time or later would make it late.
@@ -52,6 +61,8 @@ pub spec fn Trip.visits(self, slot: Int) -> Int { @jobs.sum(job => job.visits(sl
 
 // Whether it would be late on any trip that leaves at this time, or after it.
 pub fn Job.is_late_from(self, departs: Int) -> Bool { departs + @walk + @unloading >= @deadline }
+
+pub fn Job.as_late_bin(self) -> Job { Job { ..self, deadline: no_deadline, is_late_bin: true } }
 
 pub fn Trip.new(take jobs: List<Job>) -> Trip {
   proved require in_route_order(jobs)
