@@ -4,7 +4,7 @@ import system
 import ./src/forecast { Forecast, Slot, Window }
 import ./src/history
 import ./src/logs { LogProblem, read_folder }
-import ./src/planner { Unsaveable, assign }
+import ./src/planner { Unsaveable, assign, assign_with_late_bins }
 import ./src/routes { LayoutProblem, Route, time_routes }
 import ./src/rules
 import ./src/timetable { Timetable }
@@ -12,7 +12,7 @@ import ./src/timetable { Timetable }
 pub data Plan {
   // The next loops of each route's runner, in the order of the routes.
   timetables: List<Timetable>,
-  // The slots that need a bin and are on no loop.
+  // The slots that need a bin and that no loop reaches in time.
   unsaveable: List<Unsaveable>,
   // The stock, rate of use and projected empty time of each slot, in the order of the slot list.
   forecasts: List<Forecast>,
@@ -95,10 +95,38 @@ export fn plan_refills(
     }
   }
 
-  courses = time_routes(routes, slots, now)
+  make_plan(log_folder, slots, routes, now, window, with_late_bins: false)
+}
+
+// Makes the same plan as `plan_refills`, and then adds a late bin for each empty bin of each
+// unsaveable slot that a route passes. They may hold up a stop, but never make it late.
+export fn plan_refills_with_late_bins(
+  log_folder: Str,
+  slots: [Slot],
+  routes: [Route],
+  now: Moment,
+  window: Window,
+) waits -> Plan fails LayoutProblem | LogProblem {
+  make_plan(log_folder, slots, routes, now, window, with_late_bins: true)
+}
+
+fn make_plan(
+  log_folder: Str,
+  slots: [Slot],
+  routes: [Route],
+  now: Moment,
+  window: Window,
+  with_late_bins: Bool,
+) -> Plan {
+  courses = time_routes(routes, slots, now, bins_per_slot: if with_late_bins { 2 } else { 1 })
   logs = read_folder(system.any_path(log_folder))
   forecasts = slots.map(slot => Forecast(slot, logs.events_at(slot.id), now, window))
-  (timetables, unsaveable) = assign(forecasts, courses)
+  (timetables, unsaveable) = if with_late_bins {
+    assign_with_late_bins(forecasts, courses)
+  } else {
+    assign(forecasts, courses)
+  }
+
   prove every index, timetable in timetables {
     rules.is_still_to_come(timetable, routes[index], forecasts, now)
   } by {

@@ -91,6 +91,23 @@ test "a failing disk gives a failure or the whole plan, and never part of one" {
   })
 }
 
+test "a route is refused if its late bins would run off the calendar" {
+  card = "{noon - 1h},bolts,,empty"
+  _ = plan_bolts([card, "{noon - 1m},bolts,100,pick"], 30m)
+
+  // There's time for one loop, and the slot needs two.
+  last_hour = Moment.epoch() + 1us * forecast.end_of_calendar - 1h
+  ann = Route { ..route("Ann", 1, ["bolts"]), at_dock: last_hour, loading: 28m }
+  expect plan_refills("logs", [slot_named("bolts")], [ann], noon, 30m) succeeds
+  expect plan_refills_with_late_bins(
+    "logs",
+    [slot_named("bolts")],
+    [ann],
+    noon,
+    30m,
+  ) fails LayoutProblem.route_too_long("Ann")
+}
+
 // The ends of each range, and something ordinary between them.
 test "the largest and smallest numbers give a plan or a refusal, and never a panic" {
   write_logs()
@@ -102,12 +119,14 @@ test "the largest and smallest numbers give a plan or a refusal, and never a pan
   ann = Route { ..route("Ann", 1, ["bolts", "nuts"]), loading: each(0s, longest / 7, longest) }
 
   with Travel = FakeFloor { legs: Map.of_pairs([(Place.dock, each(0s, longest / 5, longest))]) } {
-    plan = plan_refills(
+    (window, with_late_bins) = (each(1us, 30m, longest), each(false, true))
+    plan = make_plan(
       "logs",
       slots,
       [ann],
       now,
-      each(1us, 30m, longest),
+      window,
+      with_late_bins,
     ) catch LayoutProblem(problem) {
       expect problem == :route_too_long("Ann")
       return

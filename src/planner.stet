@@ -1,10 +1,12 @@
 // Shares out the slots that need a bin among the runners, the most urgent first.
 
+part late_bins
+
 import ./forecast { Forecast }
 import ./routes { Course, Waypoint, have_unique_ids }
 import ./rules
 import ./schedule { Opening, Schedule, departs_after_all, departure }
-import ./timetable { Timetable, has_the_same_bins, keeps_the_rules }
+import ./timetable { LateBin, Timetable, has_the_same_bins, keeps_the_rules }
 import ./trip { Job, no_deadline }
 
 // A slot that needs a bin, and that the plan can't restock in time.
@@ -18,7 +20,8 @@ pub data Unsaveable {
 
 pub type Shortfall =
   // How long the slot would stand empty if it got the soonest delivery that keeps the more urgent
-  // slots on time. It's rounded up, and is at least 1.
+  // slots on time, or, if it has late bins, until the first comes. It's rounded up, and is at
+  // least 1.
   | minutes(Int)
   // No route passes the slot.
   | no_route
@@ -113,6 +116,12 @@ pub fn assign(forecasts: [Forecast], courses: [Course]) -> (List<Timetable>, Lis
     (lost.shortfall is :no_route) == courses.all(course => not course.route.slots.has(lost.slot))
   }
 
+  (planner, unsaveable) = schedule_stops(forecasts, courses)
+  (planner.timetables(forecasts), unsaveable)
+}
+
+// Places each slot that needs a bin and can be saved, and lists the rest.
+fn schedule_stops(forecasts: [Forecast], courses: [Course]) -> (Planner, List<Unsaveable>) {
   var planner = Planner {
     choices: choices_by_slot(forecasts, courses),
     schedules: courses.map(course => Schedule(course)),
@@ -150,30 +159,34 @@ pub fn assign(forecasts: [Forecast], courses: [Course]) -> (List<Timetable>, Lis
     }
   }
 
-  timetables = planner.schedules.map(schedule => Timetable(schedule, forecasts))
+  (planner, unsaveable)
+}
+
+fn Planner.timetables(self, forecasts: [Forecast]) -> List<Timetable> {
+  timetables = @schedules.map(schedule => Timetable(schedule, forecasts))
   prove every runner, timetable in timetables {
-    rules.is_sound(timetable, courses[runner], forecasts)
+    rules.is_sound(timetable, @schedules[runner].course, forecasts)
   } by {
-    keeps_the_rules(timetable, planner.schedules[runner], forecasts)
+    keeps_the_rules(timetable, @schedules[runner], forecasts)
   }
 
   prove every slot: Int {
-    timetables.sum(timetable => rules.stops_at(timetable, slot)) == planner.visits(slot)
+    timetables.sum(timetable => rules.stops_at(timetable, slot)) == @visits(slot)
   } by {
     prove every runner, timetable in timetables {
-      rules.stops_at(timetable, slot) == planner.schedules[runner].visits(slot)
+      rules.stops_at(timetable, slot) == @schedules[runner].visits(slot)
     } by {
-      has_the_same_bins(timetable, planner.schedules[runner], slot)
+      has_the_same_bins(timetable, @schedules[runner], slot)
     }
   }
 
-  prove every schedule in planner.schedules {
+  prove every schedule in @schedules {
     schedule.free_at() == departure(schedule.course, schedule.trips, schedule.trips.size)
   } by {
     departs_after_all(schedule)
   }
 
-  (timetables, unsaveable)
+  timetables
 }
 
 fn choices_by_slot(forecasts: [Forecast], courses: [Course]) -> List<List<Choice>> {
@@ -359,8 +372,10 @@ fn Planner.shortfall(self, slot_index: Size) -> Shortfall {
   patient =
     choices.map(choice => Choice { ..choice, job: Job { ..choice.job, deadline: no_deadline } })
   offer = @soonest(patient) else panic("a job with no deadline fits in a new trip")
-  late = offer.opening.restocked_at - first.job.deadline
+  short_by(offer.opening.restocked_at - first.job.deadline)
+}
 
+fn short_by(late: Int) -> Shortfall {
   // A bin that comes just as the slot empties is too late, so that's reported as a minute.
   :minutes(if late == 0 { 1 } else { late.ceil_div(1m.micros()) })
 }

@@ -98,8 +98,13 @@ spec fn Route.has_at(self, position: Int, place: Place) -> Bool {
   if 0 <= position < @slots.size { place == :slot(@slots[position]) } else { place == :dock }
 }
 
-pub fn time_routes(routes: [Route], slots: [Slot], now: Moment) -> List<Course>
-    fails LayoutProblem {
+// `bins_per_slot` is the most that the plan may take to one slot.
+pub fn time_routes(
+  routes: [Route],
+  slots: [Slot],
+  now: Moment,
+  bins_per_slot: u8 = 1,
+) -> List<Course> fails LayoutProblem {
   claim if succeeds { have_unique_ids(slots) }
   claim if succeeds {
     result.size == routes.size and every index, course in result {
@@ -138,7 +143,7 @@ pub fn time_routes(routes: [Route], slots: [Slot], now: Moment) -> List<Course>
     runners.add(route.runner)
 
     course = Course(route, route.legs(), slot_indexes, now)
-    if not course.fits_calendar(slots) { fail :route_too_long(route.runner) }
+    if not course.fits_calendar(slots, bins_per_slot) { fail :route_too_long(route.runner) }
     courses.push(course)
   }
 
@@ -197,12 +202,14 @@ fn Route.place(self, position: Int) -> Place {
   if @slots.get(position) is some(id) { :slot(id) } else { :dock }
 }
 
-// Whether the runner could finish even if each slot took a loop of its own. That keeps every time
+// Whether the runner could finish even if each bin took a loop of its own. That keeps every time
 // that the planner works out in range.
-fn Course.fits_calendar(self, slots: [Slot]) -> Bool {
+fn Course.fits_calendar(self, slots: [Slot], bins_per_slot: u8) -> Bool {
   var end = i128(@first_departure)
   for waypoint in @waypoints {
-    end += i128(@lap) + slots[waypoint.slot_index].unloading.micros() + @route.loading.micros()
+    turnaround =
+      i128(@lap) + slots[waypoint.slot_index].unloading.micros() + @route.loading.micros()
+    end += turnaround * bins_per_slot
   }
 
   end <= end_of_calendar

@@ -57,6 +57,13 @@ test "a route is accepted right up to the end of the calendar" {
   // The check leaves time to load once more, after the last loop.
   expect time_routes([ann], shelf, last_start - 1h) succeeds
   expect time_routes([ann], shelf, last_start - 1h + 1us) fails :route_too_long("Ann")
+
+  // Two bins for each slot could take two more loops.
+  earlier_start = last_start - 1h - (1h + 3m + 30s) * 2
+  expect time_routes([ann], shelf, earlier_start, bins_per_slot: 2) succeeds
+  expect time_routes([ann], shelf, earlier_start + 1us, bins_per_slot: 2) fails :route_too_long(
+    "Ann"
+  )
 }
 
 test "a problem's text says what to mend" {

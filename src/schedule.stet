@@ -141,6 +141,13 @@ pub fn Schedule.put(edit self, index: Size, take trip: Trip) {
   if index == @trips.size { @trips.push(trip) } else { @trips[index] = trip }
 }
 
+// Puts the job on the first trip that can take it. Returns false if there's none.
+pub fn Schedule.add(edit self, job: Job) -> Bool {
+  opening = @opening(job) else return false
+  @put(opening.index, opening.trip)
+  true
+}
+
 // Gives the job a new trip ahead of one of the others, as early as leaves nothing late. Returns
 // false if there's no such place.
 pub fn Schedule.squeeze_in(edit self, job: Job) -> Bool {

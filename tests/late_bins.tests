@@ -1,0 +1,113 @@
+// Worked examples of late bins, from the lines of the logs to the plan. It's 08:00, and the window
+// is 30 minutes. Each slot has bins of 100 and takes 30 seconds to unload, and each leg is a
+// minute.
+
+import system { FakeDisk }
+import time
+import /refill { Plan, plan_refills, plan_refills_with_late_bins }
+import /src/forecast { Slot }
+import /src/routes { FakeFloor, Route, Travel, route }
+
+with Travel = FakeFloor {}, Fs, Disk, FileInfo, FileControl = FakeDisk.new()
+
+const slots: List<Slot> = ["A", "B", "C", "D"].map(id => Slot { id, bin_size: 100, unloading: 30s })
+
+fn ann() -> Route { route("Ann", 2, ["A", "B", "C"]) }
+
+fn at(clock: Str) -> Moment {
+  time.parse("2027-01-07T{clock}:00Z") else panic("that isn't a time")
+}
+
+fn clock_of(moment: Moment) -> Text { "{moment}"[11..19] }
+
+fn idle(id: Str) -> Text { "{at("07:40")},{id},,empty\n" }
+fn ran_out(id: Str, clock: Str) -> Text { idle(id) + "{at(clock)},{id},100,pick\n" }
+
+// It has had 120 parts picked, and has 4 left for each minute until then.
+fn empties(id: Str, clock: Str) -> Text {
+  left = 4 * ((at(clock) - at("08:00")) / 1m)
+  "{at("07:35")},{id},{20 + left},pick\n{idle(id)}{at("07:45")},{id},{100 - left},pick\n"
+}
+
+// A line for each loop, with its stops and then its late bins, and one for each unsaveable slot.
+fn outline(plan: Plan) -> List<Text> {
+  var lines = List<Text>()
+  for timetable in plan.timetables {
+    for lap in timetable.loops {
+      stops = lap.stops.map(stop => {
+        margin = stop.margin.map(spare => "{spare.seconds()} s to spare") else "no margin"
+        "{stop.slot} {clock_of(stop.restocked_at)} with {margin}"
+      })
+
+      late = lap.late_bins.map(bin => "late {bin.slot} {clock_of(bin.restocked_at)}")
+      times = "{clock_of(lap.departs_at)} to {clock_of(lap.returns_at)}"
+      lines.push("{timetable.runner} {times}: {(stops + late).join(", ")}")
+    }
+  }
+
+  lines + plan.unsaveable.map(lost => "{lost.slot} {lost.shortfall}")
+}
+
+fn with_late_bins(lines: [Text], runners: [Route]) -> List<Text> {
+  Fs.write_file("logs/line.csv", "time,slot,quantity,event\n{lines.join("")}")
+  outline(plan_refills_with_late_bins("logs", slots, runners, at("08:00"), 30m))
+}
+
+// Ann's plan for the logs that were last written.
+fn without_late_bins() -> List<Text> {
+  outline(plan_refills("logs", slots, [ann()], at("08:00"), 30m))
+}
+
+test "a slot that has run out gets two late bins, and one on no route gets none" {
+  expect with_late_bins([ran_out("A", "07:55"), ran_out("D", "07:55")], [ann()])
+    == ["Ann 08:00:00 to 08:05:00: late A 08:01:30, late A 08:02:00", "A minutes(7)", "D no_route"]
+  expect without_late_bins() == ["A minutes(7)", "D no_route"]
+}
+
+test "a late bin joins a loop, and its unloading comes out of the margins" {
+  expect with_late_bins([empties("A", "08:01"), empties("B", "08:10")], [ann()])
+    == ["Ann 08:00:00 to 08:05:00: B 08:03:00 with 420 s to spare, late A 08:01:30", "A minutes(1)"]
+}
+
+test "a late bin waits for a new loop if it would make a stop late" {
+  expect with_late_bins([empties("A", "08:01"), empties("B", "08:03")], [ann()]) == [
+    "Ann 08:00:00 to 08:04:30: B 08:02:30 with 30 s to spare",
+    "Ann 08:04:30 to 08:09:00: late A 08:06:00",
+    "A minutes(5)",
+  ]
+
+  expect without_late_bins()
+    == ["Ann 08:00:00 to 08:04:30: B 08:02:30 with 30 s to spare", "A minutes(1)"]
+}
+
+test "first late bins go in the order that the slots ran out, and then second ones" {
+  lines = [ran_out("A", "07:58"), ran_out("B", "07:50"), ran_out("C", "07:55")]
+  expect with_late_bins(lines, [ann()]) == [
+    "Ann 08:00:00 to 08:05:00: late B 08:02:30, late C 08:04:00",
+    "Ann 08:05:00 to 08:10:00: late A 08:06:30, late B 08:08:00",
+    "Ann 08:10:00 to 08:15:00: late A 08:11:30, late C 08:14:00",
+    "B minutes(13)",
+    "C minutes(9)",
+    "A minutes(9)",
+  ]
+}
+
+test "a late bin waits while the cart is full of stops that can't" {
+  lines = [empties("A", "08:01"), empties("B", "08:05"), empties("C", "08:06")]
+  expect with_late_bins(lines, [ann()]) == [
+    "Ann 08:00:00 to 08:05:00: B 08:02:30 with 150 s to spare, C 08:04:00 with 120 s to spare",
+    "Ann 08:05:00 to 08:09:30: late A 08:06:30",
+    "A minutes(6)",
+  ]
+}
+
+test "a tie goes to the earlier route, and a second bin may go with another runner" {
+  runners = [ann(), Route { ..route("Bob", 1, ["C"]), at_dock: at("08:01"), loading: 1m }]
+  expect with_late_bins([empties("C", "08:01")], runners)
+    == ["Ann 08:00:00 to 08:04:30: late C 08:03:30", "C minutes(3)"]
+  expect with_late_bins([ran_out("C", "07:55")], runners) == [
+    "Ann 08:00:00 to 08:04:30: late C 08:03:30",
+    "Bob 08:02:00 to 08:04:30: late C 08:03:30",
+    "C minutes(9)",
+  ]
+}
