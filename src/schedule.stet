@@ -66,8 +66,9 @@ pub data Opening { index: Size, trip: Trip, restocked_at: Int }
 
 pub fn Schedule.new(course: Course) -> Schedule { Schedule { course, trips: [] } }
 
-// Finds the first trip that can take the job with nothing late. That may be a new one at the end.
-pub fn Schedule.opening(self, job: Job) -> Opening? {
+// Finds the first trip, from this index on, that can take the job with nothing late. That may be a
+// new one at the end.
+pub fn Schedule.opening(self, job: Job, from: Size = 0) -> Opening? {
   claim if result is some(opening) { @is_opening(opening, job) }
   claim if result is none and @runs_forward() { @free_at() >= job.leave_before() }
 
@@ -82,7 +83,7 @@ pub fn Schedule.opening(self, job: Job) -> Opening? {
     invariant departs == departure(@course, @trips, index)
 
     if job.is_late_from(departs) { return none }
-    if existing.jobs.size < @course.route.cart_bins {
+    if index >= from and existing.jobs.size < @course.route.cart_bins {
       trip = existing.adding(job)
       if @allows(index, trip) {
         return Opening { index, trip, restocked_at: departs + trip.time_to_finish(job) }
@@ -141,11 +142,23 @@ pub fn Schedule.put(edit self, index: Size, take trip: Trip) {
   if index == @trips.size { @trips.push(trip) } else { @trips[index] = trip }
 }
 
-// Puts the job on the first trip that can take it. Returns false if there's none.
-pub fn Schedule.add(edit self, job: Job) -> Bool {
-  opening = @opening(job) else return false
+// Puts the job on the first trip, from this index on, that can take it. Returns false if none can.
+pub fn Schedule.add(edit self, job: Job, from: Size) -> Bool {
+  opening = @opening(job, from) else return false
   @put(opening.index, opening.trip)
   true
+}
+
+// Gives the job the place of the one `at` on a trip, which moves to the first later trip that can
+// take it. Returns false if that would leave anything late.
+pub fn Schedule.displace(edit self, index: Size, at: Size, job: Job) -> Bool {
+  original = copy @trips[index]
+  swapped = original.dropping(at).adding(job)
+  if not @allows(index, swapped) { return false }
+  @put(index, swapped)
+  if @add(original.jobs[at], from: index + 1) { return true }
+  @put(index, original)
+  false
 }
 
 // Gives the job a new trip ahead of one of the others, as early as leaves nothing late. Returns

@@ -104,6 +104,13 @@ pub fn Trip.dropping(self, at: Size) -> Trip {
   Trip(jobs)
 }
 
+// Where its stop with the latest deadline is among its jobs. On a tie, that's the later in the slot
+// list. A late bin isn't a stop.
+pub fn Trip.last_to_empty(self) -> Size? {
+  at = try @jobs.find_max_by(job => (not job.is_late_bin, job.deadline, job.slot_index))
+  if @jobs[at].is_late_bin { none } else { at }
+}
+
 // How long after leaving the dock one of its jobs is done.
 pub fn Trip.time_to_finish(self, job: Job) -> Int {
   job.walk + @jobs.sum(other => if other.position <= job.position { other.unloading } else { 0 })

@@ -92,6 +92,32 @@ test "first late bins go in the order that the slots ran out, and then second on
   ]
 }
 
+test "the stop with the latest empty time gives way to a first late bin" {
+  lines = [empties("A", "08:01"), empties("B", "08:20"), empties("C", "08:10")]
+  expect with_late_bins(lines, [ann()]) == [
+    "Ann 08:00:00 to 08:05:00: C 08:04:00 with 360 s to spare, late A 08:01:30",
+    "Ann 08:05:00 to 08:09:30: B 08:07:30 with 750 s to spare",
+    "A minutes(1)",
+  ]
+}
+
+test "a stop with no empty time gives way first, and none gives way to a second late bin" {
+  expect with_late_bins([ran_out("A", "07:55"), idle("B"), empties("C", "08:20")], [ann()]) == [
+    "Ann 08:00:00 to 08:05:00: C 08:04:00 with 960 s to spare, late A 08:01:30",
+    "Ann 08:05:00 to 08:10:00: B 08:08:00 with no margin, late A 08:06:30",
+    "A minutes(7)",
+  ]
+}
+
+test "of two stops that empty together, the later in the slot list gives way" {
+  lines = [empties("A", "08:01"), empties("B", "08:20"), empties("C", "08:20")]
+  expect with_late_bins(lines, [route("Ann", 2, ["A", "C", "B"])]) == [
+    "Ann 08:00:00 to 08:05:00: B 08:04:00 with 960 s to spare, late A 08:01:30",
+    "Ann 08:05:00 to 08:09:30: C 08:07:30 with 750 s to spare",
+    "A minutes(1)",
+  ]
+}
+
 test "a late bin waits while the cart is full of stops that can't" {
   lines = [empties("A", "08:01"), empties("B", "08:05"), empties("C", "08:06")]
   expect with_late_bins(lines, [ann()]) == [
