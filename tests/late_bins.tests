@@ -6,7 +6,7 @@ import system { FakeDisk }
 import time
 import /refill { Plan, plan_refills, plan_refills_with_late_bins }
 import /src/forecast { Slot }
-import /src/routes { FakeFloor, Route, Travel, route }
+import /src/routes { FakeFloor, Place, Route, Travel, route }
 
 with Travel = FakeFloor {}, Fs, Disk, FileInfo, FileControl = FakeDisk.new()
 
@@ -48,8 +48,12 @@ fn outline(plan: Plan) -> List<Text> {
   lines + plan.unsaveable.map(lost => "{lost.slot} {lost.shortfall}")
 }
 
-fn with_late_bins(lines: [Text], runners: [Route]) -> List<Text> {
+fn write_log(lines: [Text]) {
   Fs.write_file("logs/line.csv", "time,slot,quantity,event\n{lines.join("")}")
+}
+
+fn with_late_bins(lines: [Text], runners: [Route]) -> List<Text> {
+  write_log(lines)
   outline(plan_refills_with_late_bins("logs", slots, runners, at("08:00"), 30m))
 }
 
@@ -116,6 +120,30 @@ test "of two stops that empty together, the later in the slot list gives way" {
     "Ann 08:05:00 to 08:09:30: C 08:07:30 with 750 s to spare",
     "A minutes(1)",
   ]
+}
+
+test "a slot is saved after all, if another's late bin moves the stop that held it up" {
+  unloadings: List<(Text, Duration)> = [("A", 0s), ("B", 1m), ("C", 1m), ("D", 5m)]
+  uneven = unloadings.map(((id, unloading)) => Slot { id, bin_size: 100, unloading })
+  write_log([
+    ran_out("A", "07:55"),
+    empties("B", "08:07"),
+    empties("C", "08:02"),
+    empties("D", "08:09"),
+  ])
+  runners = [route("Ann", 2, ["A", "B", "C", "D"])]
+
+  // Only the walk back to the dock takes any time.
+  with Travel = FakeFloor { legs: Map.of(uneven, slot => (Place.slot(slot.id), 0s)) } {
+    expect plan_refills("logs", uneven, runners, at("08:00"), 30m).unsaveable.map(lost => lost.slot)
+      == ["A", "B"]
+    expect outline(plan_refills_with_late_bins("logs", uneven, runners, at("08:00"), 30m)) == [
+      "Ann 08:00:00 to 08:02:00: C 08:01:00 with 60 s to spare, late A 08:00:00",
+      "Ann 08:02:00 to 08:09:00: B 08:03:00 with 240 s to spare, D 08:08:00 with 60 s to spare",
+      "Ann 08:09:00 to 08:10:00: late A 08:09:00",
+      "A minutes(5)",
+    ]
+  }
 }
 
 test "a late bin waits while the cart is full of stops that can't" {
