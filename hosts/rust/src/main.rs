@@ -2,7 +2,7 @@
 
 use std::time::{Duration, SystemTime, UNIX_EPOCH};
 use stet_refill::stet::{self, BoxError, Micros};
-use stet_refill::{plan_refills, Place, Plan, Route, Shortfall, Slot, Travel};
+use stet_refill::{plan_refills_with_late_bins, Place, Plan, Route, Shortfall, Slot, Travel};
 
 /// The dock is two minutes from the racks, and each rack is a minute from the next.
 struct Floor;
@@ -35,8 +35,8 @@ fn main() -> Result<(), BoxError> {
     }];
 
     // An async program would await this on its own executor.
-    let plan = stet::block_on(plan_refills(&folder, &slots, &routes, now, window, &Floor))?;
-    print(&plan)
+    let call = plan_refills_with_late_bins(&folder, &slots, &routes, now, window, &Floor);
+    print(&stet::block_on(call)?)
 }
 
 fn print(plan: &Plan) -> Result<(), BoxError> {
@@ -44,12 +44,21 @@ fn print(plan: &Plan) -> Result<(), BoxError> {
         for lap in &timetable.loops {
             let (departs, returns) = (clock(lap.departs_at)?, clock(lap.returns_at)?);
             println!("{} leaves at {departs}, and is back at {returns}", timetable.runner);
+            // The runner reads the stops and the late bins as one list, in the route's order.
+            let mut bins = Vec::new();
             for stop in &lap.stops {
                 let margin = match stop.margin {
                     Some(margin) => format!("{:.1} min to spare", margin.0 as f64 / 60e6),
                     None => "not being picked".into(),
                 };
-                println!("  {} {}, {margin}", clock(stop.restocked_at)?, stop.slot);
+                bins.push((stop.position, stop.restocked_at, &stop.slot, margin));
+            }
+            for bin in &lap.late_bins {
+                bins.push((bin.position, bin.restocked_at, &bin.slot, "late bin".into()));
+            }
+            bins.sort();
+            for (_, restocked_at, slot, note) in bins {
+                println!("  {} {slot}, {note}", clock(restocked_at)?);
             }
         }
     }

@@ -1,8 +1,12 @@
+// Each test file uses only some of these.
+#![allow(dead_code)]
+
 use std::fs;
 use std::path::PathBuf;
 use std::time::{Duration, SystemTime, UNIX_EPOCH};
 use stet_refill::stet::{self, BoxError, Micros};
-use stet_refill::{plan_refills, Place, Plan, PlanRefillsFailure, Route, Slot, Travel};
+use stet_refill::{plan_refills, plan_refills_with_late_bins};
+use stet_refill::{Place, Plan, PlanRefillsFailure, Route, Slot, Travel};
 
 pub type Outcome = Result<Plan, stet::Error<PlanRefillsFailure>>;
 
@@ -46,6 +50,17 @@ impl LogFolder {
 
     pub fn plan(&self, slots: &[Slot], routes: &[Route], floor: &impl Travel) -> Outcome {
         self.plan_over(Micros::from_secs(30 * 60), slots, routes, floor)
+    }
+
+    pub fn plan_with_late_bins(
+        &self,
+        slots: &[Slot],
+        routes: &[Route],
+        floor: &impl Travel,
+    ) -> Plan {
+        let (folder, window) = (self.0.to_str().unwrap(), Micros::from_secs(30 * 60));
+        let call = plan_refills_with_late_bins(folder, slots, routes, now(), window, floor);
+        stet::block_on(call).unwrap()
     }
 
     pub fn plan_over(
