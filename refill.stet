@@ -95,6 +95,8 @@ export fn plan_refills(
     }
   }
 
+  claim if succeeds { rules.has_no_late_bins(result.timetables) }
+
   make_plan(log_folder, slots, routes, now, window, with_late_bins: false)
 }
 
@@ -107,6 +109,89 @@ export fn plan_refills_with_late_bins(
   now: Moment,
   window: Window,
 ) waits -> Plan fails LayoutProblem | LogProblem {
+  // All that `plan_refills` claims holds here too, except that there are no late bins.
+  claim if succeeds {
+    result.forecasts.size == slots.size and every index, forecast in result.forecasts {
+      forecast.slot == slots[index]
+        and forecast.empty_at == forecast.stock.empty_at(forecast.rate, now)
+    }
+  }
+
+  claim if succeeds {
+    any read_folder(folder) returned read {
+      folder == system.any_path(log_folder) and every forecast in result.forecasts {
+        history.supports(read.events.get(forecast.slot.id) else [], forecast, now, window)
+      }
+    }
+  }
+
+  claim if succeeds {
+    any read_folder returned read {
+      result.unfinished_logs == read.unfinished and every id: Text {
+        result.unknown_slots.has(id) == (read.events.has(id) and slots.all(slot => slot.id != id))
+      }
+    }
+  }
+
+  claim if succeeds {
+    every index in 1..result.unknown_slots.size {
+      result.unknown_slots[index - 1] < result.unknown_slots[index]
+    }
+  }
+
+  claim if succeeds {
+    rules.lists_each_once(result.timetables, result.unsaveable, result.forecasts)
+  }
+
+  claim if succeeds {
+    every lost in result.unsaveable {
+      (lost.shortfall is :no_route) == routes.all(route => not route.slots.has(lost.slot))
+    }
+  }
+
+  // The walks are those that `time_routes` got from the caller during this call.
+  claim if succeeds {
+    result.timetables.size == routes.size and any time_routes returned timed {
+      timed.size == routes.size and every index, course in timed {
+        course.route == routes[index]
+          and course.starts_when_free(now)
+          and rules.is_sound(result.timetables[index], course, result.forecasts)
+          and every lost in result.unsaveable {
+            rules.is_out_of_reach(
+              result.forecasts[lost.slot_index],
+              result.timetables[index],
+              course,
+            )
+          }
+      }
+    }
+  }
+
+  claim if succeeds {
+    result.timetables.size == routes.size and every index, timetable in result.timetables {
+      rules.is_still_to_come(timetable, routes[index], result.forecasts, now)
+    }
+  }
+
+  // `assign` makes the plan that `plan_refills` would return.
+  claim if succeeds {
+    any time_routes returned timed {
+      if assign(result.forecasts, timed) returns without {
+        rules.keeps_every_stop(without.0, result.timetables)
+      }
+    }
+  }
+
+  claim if succeeds {
+    rules.replaces_each_empty_bin(result.timetables, result.unsaveable, result.forecasts)
+  }
+
+  claim if succeeds {
+    every lost in result.unsaveable {
+      rules.is_short_until_late_bin(lost, rules.late_bins_in(result.timetables), result.forecasts)
+    }
+  }
+
   make_plan(log_folder, slots, routes, now, window, with_late_bins: true)
 }
 

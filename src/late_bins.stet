@@ -6,25 +6,131 @@ part of planner
 // where the stop that gives way is among its jobs.
 data Way { runner: Size, job: Job, index: Size, displaces: Size? = none, restocked_at: Int }
 
+// Each scheduled job is one of the choices, or a late bin for one.
+spec fn Planner.keeps_to_choices(self) -> Bool {
+  (every slot, list in @choices {
+    every choice in list {
+      choice.job.slot_index == slot
+        and choice.job.unloading >= 0
+        and choice.runner < @schedules.size
+    }
+  })
+    and every runner, schedule in @schedules {
+      schedule.course.lap >= 0 and every trip in schedule.trips {
+        every job in trip.jobs { @offers(runner, job) or @offers_late(runner, job) }
+      }
+    }
+}
+
+spec fn Planner.offers_late(self, runner: Int, job: Job) -> Bool {
+  job.slot_index < @choices.size and any choice in @choices[job.slot_index] {
+    choice.runner == runner and choice.job.as_late_bin() == job
+  }
+}
+
+// Each runner has all the bins that they had in the earlier planner, and any new late ones are for
+// these slots.
+spec fn Planner.builds_on(self, earlier: Planner, slots: [Size]) -> Bool {
+  @keeps_to_choices()
+    and @choices == earlier.choices
+    and @is_as_busy_as(earlier)
+    and every runner, schedule in @schedules {
+      before = earlier.schedules[runner]
+      schedule.course == before.course
+        and (every slot: Int { schedule.visits(slot) >= before.visits(slot) })
+        and every slot: Int {
+          if schedule.has_late_bin(slot) {
+            before.has_late_bin(slot) or slots.any(index => index == slot)
+          }
+        }
+    }
+}
+
+// A slot that has run out is empty from then on, and no cart leaves before that.
+spec fn start_after_running_out(courses: [Course], forecasts: [Forecast]) -> Bool {
+  every forecast in forecasts {
+    if forecast.stock is :ran_out(at) {
+      forecast.empty_at == at and every course in courses { at.micros() <= course.first_departure }
+    }
+  }
+}
+
 // Adds late bins to the plan that `assign` makes.
 pub fn assign_with_late_bins(
   forecasts: [Forecast],
   courses: [Course],
 ) -> (List<Timetable>, List<Unsaveable>) {
-  (stops_only, given_up) = schedule_stops(forecasts, courses)
-  var planner = stops_only
-  var turns = given_up.filter(lost => lost.shortfall is :minutes(_)).map(lost => lost.slot_index)
-  turns.sort_by(slot_index => by_empty_time(forecasts, slot_index))
+  proved require are_timed(courses, forecasts) and start_after_running_out(courses, forecasts)
+  claim result.0.size == courses.size and every runner, timetable in result.0 {
+    rules.is_sound(timetable, courses[runner], forecasts)
+  }
 
-  for slot_index in turns { planner.place_late(slot_index, is_first: true) }
-  for slot_index in turns {
-    if forecasts[slot_index].stock is :ran_out(_) {
-      planner.place_late(slot_index, is_first: false)
+  claim if assign(forecasts, courses) returns without {
+    rules.keeps_every_stop(without.0, result.0)
+  }
+
+  claim rules.lists_each_once(result.0, result.1, forecasts)
+  claim rules.replaces_each_empty_bin(result.0, result.1, forecasts)
+  claim every lost in result.1 {
+    lost.is_real(forecasts, courses)
+      and rules.is_short_until_late_bin(lost, rules.late_bins_in(result.0), forecasts)
+  }
+
+  claim every lost in result.1 {
+    every runner, timetable in result.0 {
+      rules.is_out_of_reach(forecasts[lost.slot_index], timetable, courses[runner])
     }
   }
 
+  (stops_only, given_up) = schedule_stops(forecasts, courses)
+  turns = in_turn(given_up, forecasts)
+  var planner = copy stops_only
+  planner.place_late_bins(turns, forecasts)
+
+  proof has_real_jobs(planner, forecasts, courses)
   timetables = planner.timetables(forecasts)
-  (timetables, still_unsaveable(given_up, timetables, forecasts))
+  late_bins = timetables.flat_map(timetable => timetable.loops.flat_map(lap => lap.late_bins))
+  unsaveable = still_unsaveable(given_up, late_bins, forecasts)
+
+  proof has_only_stops(stops_only, forecasts, courses)
+  prove every slot in turns { stops_only.visits(slot) == 0 } by {
+    has_no_negative_visits(stops_only, slot)
+    prove 1
+      <= rules.listed_on_route(given_up, slot)
+      <= given_up.count(lost => lost.slot_index == slot)
+  }
+
+  proof loses_no_stop(timetables, planner, stops_only, turns, forecasts)
+  proof stays_out_of_reach(timetables, planner, unsaveable, forecasts, courses)
+  prove every slot, forecast in forecasts {
+    stops = timetables.sum(timetable => rules.stops_at(timetable, slot))
+    late = timetables.sum(timetable => rules.late_bins_at(timetable, slot))
+    stops + unsaveable.count(lost => lost.slot_index == slot)
+        == (if forecast.stock is :two_bins { 0 } else { 1 })
+      and late
+        == if rules.listed_on_route(unsaveable, slot) > 0 { rules.empty_bins(forecast) } else { 0 }
+  } by {
+    rules.counts_late_bins(timetables, slot)
+    prove rules.listed_on_route(given_up, slot) <= given_up.count(lost => lost.slot_index == slot)
+    has_no_negative_visits(stops_only, slot)
+    if not turns.any(index => index == slot) { has_none_late(timetables, planner, forecasts, slot) }
+    if forecast.stock is :ran_out(_) { has_no_stop(timetables, courses, forecasts, slot) }
+  }
+
+  (timetables, unsaveable)
+}
+
+// The indexes of the slots that get late bins, in the order of their turns.
+fn in_turn(given_up: [Unsaveable], forecasts: [Forecast]) -> List<Size> {
+  proved require every lost in given_up { lost.slot_index < forecasts.size }
+  claim every index in result { index < forecasts.size }
+  claim every slot: Int {
+    result.count(index => index == slot) == rules.listed_on_route(given_up, slot)
+  }
+
+  var turns = given_up.filter(lost => lost.shortfall is :minutes(_)).map(lost => lost.slot_index)
+  turns.sort_by(slot_index => by_empty_time(forecasts, slot_index))
+  turns
 }
 
 // Orders slots by their empty time, with none as the latest, and then as they're listed.
@@ -32,8 +138,83 @@ fn by_empty_time(forecasts: [Forecast], slot_index: Size) -> (Int, Size) {
   (forecasts[slot_index].empty_at.map(at => at.micros()) else no_deadline, slot_index)
 }
 
+// Gives each of these slots a late bin, and then another to each that has run out.
+fn Planner.place_late_bins(edit self, turns: [Size], forecasts: [Forecast]) {
+  proved require @keeps_to_choices() and @choices.size == forecasts.size
+  proved require every index in turns { index < forecasts.size }
+  claim @builds_on(old self, turns)
+  claim every slot, forecast in forecasts {
+    bins = turns.count(index => index == slot)
+    @visits(slot)
+      == (old self).visits(slot) + bins + if forecast.stock is :ran_out(_) { bins } else { 0 }
+  }
+
+  for done, slot_index in turns {
+    invariant @builds_on(old self, turns)
+    invariant every slot: Int {
+      @visits(slot) == (old self).visits(slot) + turns[..done].count(index => index == slot)
+    }
+
+    @place_late(slot_index, is_first: true)
+  }
+
+  for done, slot_index in turns {
+    invariant @builds_on(old self, turns)
+    invariant every slot, forecast in forecasts {
+      @visits(slot)
+        == (old self).visits(slot)
+          + turns.count(index => index == slot)
+          + if forecast.stock is :ran_out(_) {
+            turns[..done].count(index => index == slot)
+          } else {
+            0
+          }
+    }
+
+    if forecasts[slot_index].stock is :ran_out(_) { @place_late(slot_index, is_first: false) }
+  }
+}
+
 // Gives a slot one late bin, by the way that unloads it soonest and leaves every stop in time.
 fn Planner.place_late(edit self, slot_index: Size, is_first: Bool) {
+  proved require @keeps_to_choices() and slot_index < @choices.size
+  claim @builds_on(old self, [slot_index])
+  claim every slot: Int {
+    @visits(slot) == (old self).visits(slot) + if slot == slot_index { 1 } else { 0 }
+  }
+
+  for way in @ways(slot_index, is_first) {
+    invariant self == old self
+
+    if @try_way(way) { return }
+  }
+
+  panic("a job with no deadline fits in a new trip")
+}
+
+// Returns false if it would leave a stop late.
+fn Planner.try_way(edit self, way: Way) -> Bool {
+  proved require @keeps_to_choices() and @offers_late(way.runner, way.job)
+  claim if result { @builds_on(old self, [way.job.slot_index]) } else { self == old self }
+  claim if result {
+    every slot: Int {
+      @visits(slot) == (old self).visits(slot) + way.job.visits(slot)
+    }
+  }
+
+  match way.displaces {
+    some(at) => @schedules[way.runner].displace(way.index, at, way.job)
+    none => @schedules[way.runner].add(way.job, from: way.index)
+  }
+}
+
+// The ways that might take a late bin to this slot, the best first.
+fn Planner.ways(self, slot_index: Size, is_first: Bool) -> List<Way> {
+  proved require @keeps_to_choices() and slot_index < @choices.size
+  claim every way in result {
+    way.job.slot_index == slot_index and @offers_late(way.runner, way.job)
+  }
+
   var ways = List<Way>()
   for choice in @choices[slot_index] {
     (runner, job) = (choice.runner, choice.job.as_late_bin())
@@ -45,21 +226,13 @@ fn Planner.place_late(edit self, slot_index: Size, is_first: Bool) {
   }
 
   ways.sort_by(way => (way.restocked_at, way.runner, way.index, way.job.position))
-  for way in ways {
-    edit schedule = @schedules[way.runner]
-    is_placed = match way.displaces {
-      some(at) => schedule.displace(way.index, at, way.job)
-      none => schedule.add(way.job, from: way.index)
-    }
-
-    if is_placed { return }
-  }
-
-  panic("a job with no deadline fits in a new trip")
+  ways
 }
 
 // The ways to take a stop's place on a full trip before this index. They may leave a stop late.
 fn Planner.displacements(self, runner: Size, job: Job, before: Size) -> List<Way> {
+  claim every way in result { way.runner == runner and way.job == job }
+
   schedule = @schedules[runner]
   var ways = List<Way>(), departs = schedule.course.first_departure
   for index, trip in schedule.trips[..before] {
@@ -74,16 +247,48 @@ fn Planner.displacements(self, runner: Size, job: Job, before: Size) -> List<Way
   ways
 }
 
+// The slot is listed as it was, unless it's on a route and has no late bin.
+spec fn drops_if_saved(
+  before: [Unsaveable],
+  after: [Unsaveable],
+  late_bins: [LateBin],
+  slot: Int,
+) -> Bool {
+  dropped = if late_bins.count(bin => bin.slot_index == slot) == 0 {
+    rules.listed_on_route(before, slot)
+  } else {
+    0
+  }
+
+  rules.listed_on_route(after, slot) == rules.listed_on_route(before, slot) - dropped
+    and after.count(lost => lost.slot_index == slot)
+      == before.count(lost => lost.slot_index == slot) - dropped
+}
+
 // Measures each slot to its earliest late bin. One whose bin came in time has none, and is left
 // out.
 fn still_unsaveable(
   given_up: [Unsaveable],
-  timetables: [Timetable],
+  late_bins: [LateBin],
   forecasts: [Forecast],
 ) -> List<Unsaveable> {
-  late_bins = timetables.flat_map(timetable => timetable.loops.flat_map(lap => lap.late_bins))
+  proved require every bin in late_bins { rules.is_late(bin, forecasts) }
+  claim every lost in result { rules.is_short_until_late_bin(lost, late_bins, forecasts) }
+  claim every lost in result {
+    any before in given_up {
+      (lost.slot, lost.slot_index) == (before.slot, before.slot_index)
+        and (lost.shortfall is :no_route) == (before.shortfall is :no_route)
+    }
+  }
+
+  claim every slot: Int { drops_if_saved(given_up, result, late_bins, slot) }
+
   var unsaveable = List<Unsaveable>()
-  for lost in given_up {
+  for done, lost in given_up {
+    invariant every slot: Int {
+      drops_if_saved(given_up[..done], unsaveable, late_bins, slot)
+    }
+
     if lost.shortfall is :no_route {
       unsaveable.push(lost)
       continue

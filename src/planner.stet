@@ -1,12 +1,12 @@
 // Shares out the slots that need a bin among the runners, the most urgent first.
 
-part late_bins
+part late_bins, lemmas/planner
 
 import ./forecast { Forecast }
 import ./routes { Course, Waypoint, have_unique_ids }
 import ./rules
-import ./schedule { Opening, Schedule, departs_after_all, departure }
-import ./timetable { LateBin, Timetable, has_the_same_bins, keeps_the_rules }
+import ./schedule { Opening, Schedule }
+import ./timetable { LateBin, Timetable, keeps_its_stops }
 import ./trip { Job, no_deadline }
 
 // A slot that needs a bin, and that the plan can't restock in time.
@@ -93,19 +93,36 @@ spec fn Planner.cannot_save(self, unsaveable: [Unsaveable]) -> Bool {
   }
 }
 
+// It has a schedule for each course, and a choice for each time that a course passes a slot.
+spec fn Planner.is_for(self, forecasts: [Forecast], courses: [Course]) -> Bool {
+  are_real(@choices, forecasts, courses)
+    and @schedules.size == courses.size
+    and every runner, course in courses {
+      @schedules[runner].course == course and offers_stops(@choices, runner, course.waypoints)
+    }
+}
+
+spec fn Unsaveable.is_real(self, forecasts: [Forecast], courses: [Course]) -> Bool {
+  @slot_index < forecasts.size
+    and @slot == forecasts[@slot_index].slot.id
+    and (@shortfall is :no_route) == courses.all(course => not course.route.slots.has(@slot))
+}
+
+spec fn are_timed(courses: [Course], forecasts: [Forecast]) -> Bool {
+  slots = forecasts.map(forecast => forecast.slot)
+  have_unique_ids(slots)
+    and every course in courses { course.is_forward() and course.passes_its_slots(slots) }
+}
+
 // Returns a timetable for each course, and the slots that are on none of them.
 pub fn assign(forecasts: [Forecast], courses: [Course]) -> (List<Timetable>, List<Unsaveable>) {
-  proved require every course in courses {
-    course.is_forward() and course.passes_its_slots(forecasts.map(forecast => forecast.slot))
-  }
-
-  proved require have_unique_ids(forecasts.map(forecast => forecast.slot))
-
+  proved require are_timed(courses, forecasts)
   claim result.0.size == courses.size and every runner, timetable in result.0 {
     rules.is_sound(timetable, courses[runner], forecasts)
   }
 
   claim rules.lists_each_once(result.0, result.1, forecasts)
+  claim rules.has_no_late_bins(result.0)
   claim every lost in result.1 {
     every runner, timetable in result.0 {
       rules.is_out_of_reach(forecasts[lost.slot_index], timetable, courses[runner])
@@ -117,11 +134,30 @@ pub fn assign(forecasts: [Forecast], courses: [Course]) -> (List<Timetable>, Lis
   }
 
   (planner, unsaveable) = schedule_stops(forecasts, courses)
-  (planner.timetables(forecasts), unsaveable)
+  proof has_only_stops(planner, forecasts, courses)
+  timetables = planner.timetables(forecasts)
+  prove every slot: Int {
+    timetables.sum(timetable => rules.late_bins_at(timetable, slot)) == 0
+  } by {
+    has_none_late(timetables, planner, forecasts, slot)
+  }
+
+  (timetables, unsaveable)
 }
 
 // Places each slot that needs a bin and can be saved, and lists the rest.
 fn schedule_stops(forecasts: [Forecast], courses: [Course]) -> (Planner, List<Unsaveable>) {
+  proved require are_timed(courses, forecasts)
+  claim result.0.is_consistent()
+    and result.0.is_for(forecasts, courses)
+    and result.0.cannot_save(result.1)
+  claim every slot, forecast in forecasts {
+    result.0.visits(slot) + result.1.count(lost => lost.slot_index == slot)
+      == if forecast.stock is :two_bins { 0 } else { 1 }
+  }
+
+  claim every lost in result.1 { lost.is_real(forecasts, courses) }
+
   var planner = Planner {
     choices: choices_by_slot(forecasts, courses),
     schedules: courses.map(course => Schedule(course)),
@@ -163,30 +199,15 @@ fn schedule_stops(forecasts: [Forecast], courses: [Course]) -> (Planner, List<Un
 }
 
 fn Planner.timetables(self, forecasts: [Forecast]) -> List<Timetable> {
-  timetables = @schedules.map(schedule => Timetable(schedule, forecasts))
-  prove every runner, timetable in timetables {
-    rules.is_sound(timetable, @schedules[runner].course, forecasts)
-  } by {
-    keeps_the_rules(timetable, @schedules[runner], forecasts)
+  proved require every schedule in @schedules { schedule.is_real(forecasts) }
+  claim @is_shown_by(result, forecasts)
+  claim every slot: Int {
+    result.sum(timetable => rules.stops_at(timetable, slot))
+        + result.sum(timetable => rules.late_bins_at(timetable, slot))
+      == @visits(slot)
   }
 
-  prove every slot: Int {
-    timetables.sum(timetable => rules.stops_at(timetable, slot)) == @visits(slot)
-  } by {
-    prove every runner, timetable in timetables {
-      rules.stops_at(timetable, slot) == @schedules[runner].visits(slot)
-    } by {
-      has_the_same_bins(timetable, @schedules[runner], slot)
-    }
-  }
-
-  prove every schedule in @schedules {
-    schedule.free_at() == departure(schedule.course, schedule.trips, schedule.trips.size)
-  } by {
-    departs_after_all(schedule)
-  }
-
-  timetables
+  @schedules.map(schedule => Timetable(schedule, forecasts))
 }
 
 fn choices_by_slot(forecasts: [Forecast], courses: [Course]) -> List<List<Choice>> {
@@ -233,6 +254,7 @@ spec fn are_real(choices: [List<Choice>], forecasts: [Forecast], courses: [Cours
   choices.size == forecasts.size and every slot, list in choices {
     every choice in list {
       choice.job.slot_index == slot
+        and not choice.job.is_late_bin
         and choice.runner < courses.size
         and choice.job.is_real(courses[choice.runner], forecasts)
     }

@@ -2,6 +2,7 @@
 
 part lemmas/schedule
 
+import ./forecast { Forecast }
 import ./routes { Course }
 import ./trip { Job, Trip }
 
@@ -45,6 +46,30 @@ pub spec fn Schedule.can_take(self, index: Size, trip: Trip) -> Bool {
 
 // How many bins it leaves at the slot with this index.
 pub spec fn Schedule.visits(self, slot: Int) -> Int { @trips.sum(trip => trip.visits(slot)) }
+
+pub spec fn Schedule.carries(self, job: Job) -> Bool {
+  any trip in @trips { trip.jobs.has(job) }
+}
+
+pub spec fn Schedule.has_late_bin(self, slot: Int) -> Bool {
+  any trip in @trips { trip.has_late_bin(slot) }
+}
+
+pub spec fn Schedule.is_real(self, forecasts: [Forecast]) -> Bool {
+  @course.is_forward() and every trip in @trips {
+    every job in trip.jobs { job.is_real(@course, forecasts) }
+  }
+}
+
+// It has the earlier schedule's jobs and this one, though they may be on other trips.
+pub spec fn Schedule.adds(self, earlier: Schedule, job: Job) -> Bool {
+  @course == earlier.course
+    and (@course.lap < 0 or @free_at() >= earlier.free_at() + job.unloading)
+    and (every trip in @trips {
+      every other in trip.jobs { other == job or earlier.carries(other) }
+    })
+    and every slot: Int { @visits(slot) == earlier.visits(slot) + job.visits(slot) }
+}
 
 pub spec fn Schedule.jobs_at(self, index: Size) -> [Job] {
   if index < @trips.size { @trips[index].jobs } else { [] }
@@ -144,6 +169,8 @@ pub fn Schedule.put(edit self, index: Size, take trip: Trip) {
 
 // Puts the job on the first trip, from this index on, that can take it. Returns false if none can.
 pub fn Schedule.add(edit self, job: Job, from: Size) -> Bool {
+  claim if result { @adds(old self, job) } else { self == old self }
+
   opening = @opening(job, from) else return false
   @put(opening.index, opening.trip)
   true
@@ -152,6 +179,9 @@ pub fn Schedule.add(edit self, job: Job, from: Size) -> Bool {
 // Gives the job the place of the one `at` on a trip, which moves to the first later trip that can
 // take it. Returns false if that would leave anything late.
 pub fn Schedule.displace(edit self, index: Size, at: Size, job: Job) -> Bool {
+  require index < @trips.size and at < @trips[index].jobs.size
+  claim if result { @adds(old self, job) } else { self == old self }
+
   original = copy @trips[index]
   swapped = original.dropping(at).adding(job)
   if not @allows(index, swapped) { return false }

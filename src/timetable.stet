@@ -4,9 +4,9 @@ part lemmas/timetable
 
 import ./forecast { Forecast }
 import ./rules
-import ./schedule { Schedule, departure }
+import ./schedule { Schedule, departs_after_all, departure }
 import ./routes { Course }
-import ./trip { Job, Trip, no_deadline }
+import ./trip { Trip }
 
 // One runner's next loops, in the order that they leave.
 pub data Timetable { runner: Text, loops: List<Loop> }
@@ -48,47 +48,37 @@ pub data LateBin {
   restocked_at: Moment,
 }
 
-pub spec fn Timetable.shows(self, schedule: Schedule) -> Bool {
-  @runner == schedule.course.route.runner
-    and @loops.size == schedule.trips.size
-    and every index, lap in @loops {
-      lap.shows(
-        schedule.course,
-        schedule.trips[index],
-        departure(schedule.course, schedule.trips, index),
-      )
-    }
-}
-
-spec fn Loop.shows(self, course: Course, trip: Trip, departs: Int) -> Bool {
-  @departs_at.micros() == departs
-    and @returns_at.micros() == departs + course.lap + trip.unloading
-    and @stops.size == trip.jobs.size
-    and every at, stop in @stops { stop.shows(course, trip, at, departs) }
-}
-
-spec fn Stop.shows(self, course: Course, trip: Trip, at: Int, departs: Int) -> Bool {
-  job = trip.jobs.get(at) else return false
-  restocked = departs + job.walk + trip.jobs[..at + 1].sum(done => done.unloading)
-  course.route.slots.get(job.position) == @slot
-    and @slot_index == job.slot_index
-    and @position == job.position
-    and @restocked_at.micros() == restocked
-    and match @margin {
-      some(margin) => job.deadline != no_deadline
-        and (margin.micros() == job.deadline - restocked
-          or not (0 <= job.deadline - restocked <= 1 << 60))
-      none => job.deadline == no_deadline
+// It keeps the rules, and has the schedule's bins. Only those that were planned as late ones are
+// late.
+pub spec fn Timetable.shows(self, schedule: Schedule, forecasts: [Forecast]) -> Bool {
+  rules.is_sound(self, schedule.course, forecasts)
+    and rules.next_departure(@loops, schedule.course) == schedule.free_at()
+    and (every slot: Int {
+      rules.stops_at(self, slot) + rules.late_bins_at(self, slot) == schedule.visits(slot)
+    })
+    and every lap in @loops {
+      every bin in lap.late_bins { schedule.has_late_bin(bin.slot_index) }
     }
 }
 
 pub fn Timetable.new(schedule: Schedule, forecasts: [Forecast]) -> Timetable {
-  claim result.shows(schedule)
+  proved require schedule.is_real(forecasts)
+  claim result.shows(schedule, forecasts)
+
+  proof departs_after_all(schedule)
 
   course = schedule.course
   var loops = List<Loop>(), departs = course.first_departure
   for index, trip in schedule.trips {
     invariant loops.size == index and departs == departure(course, schedule.trips, index)
+    invariant departs == rules.next_departure(loops, course)
+      and rules.leaves_when_loaded(loops, course)
+    invariant every lap in loops { rules.is_sound_loop(lap, course, forecasts) }
+    invariant every slot: Int {
+      loops.sum(lap => lap.stops.count(stop => stop.slot_index == slot))
+          + loops.sum(lap => lap.late_bins.count(bin => bin.slot_index == slot))
+        == schedule.trips[..index].sum(done => done.visits(slot))
+    }
 
     loops.push(Loop(course, trip, departs, forecasts))
     departs += schedule.turnaround(trip)
@@ -99,12 +89,56 @@ pub fn Timetable.new(schedule: Schedule, forecasts: [Forecast]) -> Timetable {
 
 // A bin that comes before its slot is empty is a stop, even if it was planned as a late one.
 fn Loop.new(course: Course, trip: Trip, departs: Int, forecasts: [Forecast]) -> Loop {
-  claim result.shows(course, trip, departs)
+  proved require course.is_forward() and every job in trip.jobs { job.is_real(course, forecasts) }
+  proved require 1 <= trip.jobs.size <= course.route.cart_bins and departs < trip.leave_before
+  claim rules.is_sound_loop(result, course, forecasts)
+  claim result.departs_at.micros() == departs
+    and result.returns_at.micros() == departs + course.lap + trip.unloading
+  claim every slot: Int {
+    result.stops.count(stop => stop.slot_index == slot)
+        + result.late_bins.count(bin => bin.slot_index == slot)
+      == trip.visits(slot)
+  }
+
+  claim every bin in result.late_bins { trip.has_late_bin(bin.slot_index) }
 
   var stops = List<Stop>(), late_bins = List<LateBin>(), unloading = 0
   for index, job in trip.jobs {
-    invariant stops.size == index and unloading == trip.jobs[..index].sum(done => done.unloading)
-    invariant every at, stop in stops { stop.shows(course, trip, at, departs) }
+    invariant stops.size + late_bins.size == index
+    invariant unloading == trip.jobs[..index].sum(done => done.unloading)
+    invariant unloading
+      == rules.unloading(stops, forecasts) + rules.late_unloading(late_bins, forecasts)
+    invariant every slot: Int {
+      stops.count(stop => stop.slot_index == slot) + late_bins.count(bin => bin.slot_index == slot)
+        == trip.jobs[..index].sum(done => done.visits(slot))
+    }
+
+    invariant every bin in late_bins { trip.has_late_bin(bin.slot_index) }
+    invariant every stop in stops {
+      every later in index..trip.jobs.size { stop.position <= trip.jobs[later].position }
+    }
+
+    invariant every bin in late_bins {
+      every later in index..trip.jobs.size { bin.position <= trip.jobs[later].position }
+    }
+
+    invariant every bin in late_bins {
+      bin.position < course.waypoints.size
+        and bin.slot_index == course.waypoints[bin.position].slot_index
+        and departs
+          <= bin.restocked_at.micros()
+          <= departs + course.waypoints[bin.position].walk + unloading
+    }
+
+    invariant every stop in stops {
+      departs <= stop.restocked_at.micros() <= departs + course.lap + unloading
+    }
+
+    invariant rules.follows_route(stops, course, forecasts)
+    invariant rules.is_in_time(stops, forecasts)
+    invariant rules.late_bins_follow_route(late_bins, course, forecasts)
+    invariant rules.stops_count_the_work(departs, stops, late_bins, course, forecasts)
+    invariant rules.late_bins_count_the_work(departs, stops, late_bins, course, forecasts)
 
     unloading += job.unloading
     (slot, slot_index, position) = (course.route.slots[job.position], job.slot_index, job.position)

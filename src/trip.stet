@@ -59,6 +59,10 @@ pub spec fn Job.visits(self, slot: Int) -> Int {
 
 pub spec fn Trip.visits(self, slot: Int) -> Int { @jobs.sum(job => job.visits(slot)) }
 
+pub spec fn Trip.has_late_bin(self, slot: Int) -> Bool {
+  any job in @jobs { job.is_late_bin and job.slot_index == slot }
+}
+
 // Whether it would be late on any trip that leaves at this time, or after it.
 pub fn Job.is_late_from(self, departs: Int) -> Bool { departs + @walk + @unloading >= @deadline }
 
@@ -93,7 +97,7 @@ pub fn Trip.adding(self, job: Job) -> Trip {
 
 pub fn Trip.dropping(self, at: Size) -> Trip {
   require at < @jobs.size
-  claim result.jobs.size == @jobs.size - 1
+  claim result.jobs.size == @jobs.size - 1 and result.unloading == @unloading - @jobs[at].unloading
   claim every other in result.jobs { @jobs.has(other) }
   claim every slot: Int {
     result.visits(slot) == @visits(slot) - @jobs[at].visits(slot)
