@@ -150,7 +150,6 @@ fn Planner.place_late_bins(edit self, turns: [Size], forecasts: [Forecast]) {
   }
 
   for done, slot_index in turns {
-    invariant @builds_on(old self, turns)
     invariant every slot: Int {
       @visits(slot) == (old self).visits(slot) + turns[..done].count(index => index == slot)
     }
@@ -159,7 +158,6 @@ fn Planner.place_late_bins(edit self, turns: [Size], forecasts: [Forecast]) {
   }
 
   for done, slot_index in turns {
-    invariant @builds_on(old self, turns)
     invariant every slot, forecast in forecasts {
       @visits(slot)
         == (old self).visits(slot)

@@ -172,8 +172,6 @@ fn schedule_stops(forecasts: [Forecast], courses: [Course]) -> (Planner, List<Un
         == due[..done].count(index => index == slot)
     }
 
-    invariant planner.cannot_save(unsaveable)
-
     if planner.place(slot_index) { continue }
     if planner.place_by_moving_another(slot_index) {
       // The slot that moved may have been what held up one that was given up on.

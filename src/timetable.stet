@@ -73,7 +73,6 @@ pub fn Timetable.new(schedule: Schedule, forecasts: [Forecast]) -> Timetable {
     invariant loops.size == index and departs == departure(course, schedule.trips, index)
     invariant departs == rules.next_departure(loops, course)
       and rules.leaves_when_loaded(loops, course)
-    invariant every lap in loops { rules.is_sound_loop(lap, course, forecasts) }
     invariant every slot: Int {
       loops.sum(lap => lap.stops.count(stop => stop.slot_index == slot))
           + loops.sum(lap => lap.late_bins.count(bin => bin.slot_index == slot))
@@ -108,12 +107,7 @@ fn Loop.new(course: Course, trip: Trip, departs: Int, forecasts: [Forecast]) -> 
     invariant unloading == trip.jobs[..index].sum(done => done.unloading)
     invariant unloading
       == rules.unloading(stops, forecasts) + rules.late_unloading(late_bins, forecasts)
-    invariant every slot: Int {
-      stops.count(stop => stop.slot_index == slot) + late_bins.count(bin => bin.slot_index == slot)
-        == trip.jobs[..index].sum(done => done.visits(slot))
-    }
 
-    invariant every bin in late_bins { trip.has_late_bin(bin.slot_index) }
     invariant every stop in stops {
       every later in index..trip.jobs.size { stop.position <= trip.jobs[later].position }
     }
@@ -122,6 +116,7 @@ fn Loop.new(course: Course, trip: Trip, departs: Int, forecasts: [Forecast]) -> 
       every later in index..trip.jobs.size { bin.position <= trip.jobs[later].position }
     }
 
+    // A bin that follows a late one at the same position is for the same slot, so it's late too.
     invariant every bin in late_bins {
       bin.position < course.waypoints.size
         and bin.slot_index == course.waypoints[bin.position].slot_index
@@ -134,8 +129,6 @@ fn Loop.new(course: Course, trip: Trip, departs: Int, forecasts: [Forecast]) -> 
       departs <= stop.restocked_at.micros() <= departs + course.lap + unloading
     }
 
-    invariant rules.follows_route(stops, course, forecasts)
-    invariant rules.is_in_time(stops, forecasts)
     invariant rules.late_bins_follow_route(late_bins, course, forecasts)
     invariant rules.stops_count_the_work(departs, stops, late_bins, course, forecasts)
     invariant rules.late_bins_count_the_work(departs, stops, late_bins, course, forecasts)

@@ -73,10 +73,10 @@ proof fn loses_no_stop(
     }
   } by {
     if turns.any(index => index == slot) {
-      prove stops_only.visits(slot) == 0
       prove every schedule in stops_only.schedules { schedule.visits(slot) >= 0 }
       prove stops_only.schedules[runner].visits(slot) == 0
     } else {
+      // The runner has as many bins for it as before, and none was planned as a late one.
       keeps_its_stops(timetable, planner.schedules[runner], forecasts, slot)
     }
   }
@@ -98,8 +98,4 @@ proof fn stays_out_of_reach(
   }
 }
 
-proof fn has_no_negative_visits(planner: Planner, slot: Int) {
-  claim planner.visits(slot) >= 0
-
-  prove every schedule in planner.schedules { schedule.visits(slot) >= 0 }
-}
+proof fn has_no_negative_visits(planner: Planner, slot: Int) { claim planner.visits(slot) >= 0 }

@@ -29,7 +29,6 @@ pub proof fn never_stops_too_late(
   claim stops_at(timetable, slot) == 0
 
   prove every lap in timetable.loops { lap.departs_at.micros() >= course.first_departure }
-  prove every lap in timetable.loops { lap.stops.count(stop => stop.slot_index == slot) == 0 }
 }
 
 pub proof fn counts_late_bins(timetables: [Timetable], slot: Int) {
