@@ -252,7 +252,7 @@ spec fn are_real(choices: [List<Choice>], forecasts: [Forecast], courses: [Cours
   choices.size == forecasts.size and every slot, list in choices {
     every choice in list {
       choice.job.slot_index == slot
-        and not choice.job.is_late_bin
+        and not choice.job.is_late_bin()
         and choice.runner < courses.size
         and choice.job.is_real(courses[choice.runner], forecasts)
     }

@@ -6,16 +6,12 @@ import ./routes { Course }
 // The deadline of a slot that has no projected empty time.
 pub const no_deadline = end_of_calendar + 1
 
+// A late bin has no deadline either. A flag in each job would slow down every plan, so this marks
+// one.
+const late_bin_deadline = no_deadline + 1
+
 // A bin to leave at a position on a route, strictly before its deadline.
-pub data Job {
-  slot_index: Size,
-  position: Size,
-  walk: Int,
-  unloading: Int,
-  deadline: Int,
-  // It's for a slot that was given up on, so it has no deadline.
-  is_late_bin: Bool = false,
-}
+pub data Job { slot_index: Size, position: Size, walk: Int, unloading: Int, deadline: Int }
 
 pub type Trip {
   // In the order of the route.
@@ -45,8 +41,8 @@ pub spec fn Job.is_real(self, course: Course, forecasts: [Forecast]) -> Bool {
     and @walk == waypoint.walk
     and course.route.slots.get(@position) == forecast.slot.id
     and @unloading == forecast.slot.unloading.micros()
-    and @deadline
-      == if forecast.empty_at is some(at) and not @is_late_bin { at.micros() } else { no_deadline }
+    and (@is_late_bin()
+      or @deadline == if forecast.empty_at is some(at) { at.micros() } else { no_deadline })
 }
 
 // With no other job on the cart, leaving the dock at this time or later would make it late.
@@ -60,13 +56,15 @@ pub spec fn Job.visits(self, slot: Int) -> Int {
 pub spec fn Trip.visits(self, slot: Int) -> Int { @jobs.sum(job => job.visits(slot)) }
 
 pub spec fn Trip.has_late_bin(self, slot: Int) -> Bool {
-  any job in @jobs { job.is_late_bin and job.slot_index == slot }
+  any job in @jobs { job.is_late_bin() and job.slot_index == slot }
 }
 
 // Whether it would be late on any trip that leaves at this time, or after it.
 pub fn Job.is_late_from(self, departs: Int) -> Bool { departs + @walk + @unloading >= @deadline }
 
-pub fn Job.as_late_bin(self) -> Job { Job { ..self, deadline: no_deadline, is_late_bin: true } }
+pub fn Job.as_late_bin(self) -> Job { Job { ..self, deadline: late_bin_deadline } }
+
+pub fn Job.is_late_bin(self) -> Bool { @deadline == late_bin_deadline }
 
 pub fn Trip.new(take jobs: List<Job>) -> Trip {
   proved require in_route_order(jobs)
@@ -111,8 +109,8 @@ pub fn Trip.dropping(self, at: Size) -> Trip {
 // Where its stop with the latest deadline is among its jobs. On a tie, that's the later in the slot
 // list. A late bin isn't a stop.
 pub fn Trip.last_to_empty(self) -> Size? {
-  at = try @jobs.find_max_by(job => (not job.is_late_bin, job.deadline, job.slot_index))
-  if @jobs[at].is_late_bin { none } else { at }
+  at = try @jobs.find_max_by(job => (not job.is_late_bin(), job.deadline, job.slot_index))
+  if @jobs[at].is_late_bin() { none } else { at }
 }
 
 // How long after leaving the dock one of its jobs is done.
