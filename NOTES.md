@@ -32,6 +32,7 @@ None.
 - A late bin can go with any runner who passes its slot, at any pass. It joins a loop that has room, gets a new loop after the runner's last, or, if it's a first one, takes a stop's place on a full loop. It takes the way that unloads it soonest and leaves every stop in time. Ties go to the earlier route, then loop, then pass.
 - Only a loop's stop with the latest empty time can give way. No empty time counts as latest, and on a tie it's the later in the slot list. It keeps its runner and its place on the route, and moves to the first later loop that has room and leaves every stop in time, or else to a new last loop.
 - A late bin may hold up those that were placed before it, even one that would have been in time, but never takes their place. One that's in time in the finished plan is an ordinary stop, and its slot isn't unsaveable.
+- Every loop has a list of late bins, which is empty unless they were asked for.
 - A route is refused as too long if a loop for each slot that it passes would run past the end of the calendar. With late bins, that's two loops for each.
 - Loops leave as early as they can, and no safety margin is kept: a stop may be only just in time.
 - A route is a one-way lap from the dock back to the dock. Every loop walks all of it, and stops only where it has a bin to leave.

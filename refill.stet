@@ -109,7 +109,7 @@ export fn plan_refills_with_late_bins(
   now: Moment,
   window: Window,
 ) waits -> Plan fails LayoutProblem | LogProblem {
-  // All that `plan_refills` claims holds here too, except that there are no late bins.
+  // This claims all that `plan_refills` does, apart from having no late bins, and then more.
   claim if succeeds {
     result.forecasts.size == slots.size and every index, forecast in result.forecasts {
       forecast.slot == slots[index]
