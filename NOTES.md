@@ -1,7 +1,7 @@
 # Notes
 
 ## Open questions
-None.
+- **Should a slot keep its usual rate while its picks are slower than that?** The ticket asks for the usual rate when there are no picks in the window. Dropping it at the first pick would break rule 8: a slot with 40 left at 4 a minute lasts 10 minutes, and after a pick of one part it would last 19.5 hours. So a slot on its second bin keeps its usual rate until its picks are as fast. The cost is that a slot that's really running slowly is planned as more urgent than it is, and may be called unsaveable. To go by any picks at all, rule 8 would have to leave out slots with a usual rate.
 
 ## Rules that always hold
 1. A slot that a loop stops at has its bin before its second bin's projected empty time, counting the walk along the route and all the unloading up to and at its stop, late bins' too.
@@ -15,6 +15,8 @@ None.
 9. The same input always gives the same plan, so no search has a time limit.
 10. Late bins never cost a slot that's saved without them. It keeps its runner, and is restocked before it's empty.
 11. When late bins are asked for, each unsaveable slot on a route gets exactly one for each of its bins that's empty now, and no other slot gets any. Otherwise there are none.
+12. A slot with no usual rate has the rate of its picks in the window, even if that's none.
+13. A usual rate never changes what a slot is thought to hold, or whether it needs a bin.
 
 ## Other rules
 - Events after `now` are ignored. The window leaves out its first instant and includes `now`.
@@ -23,7 +25,10 @@ None.
 - A slot starts with both bins until its first card, so picks alone never empty a first bin. Another card before a refill means that the second bin is empty too, unless it's a repeat. A refill with no card outstanding changes nothing, and a slot that ran out needs two.
 - When the picks empty a second bin, the next card that isn't a repeat is taken to be that bin's, even after a refill, unless the slot has had both bins again. Only one card is waited for at a time.
 - A slot that has run out is always unsaveable, and its shortfall counts from when it ran out.
-- A slot that needs a bin and has no recent picks has no empty time or margin. It's planned last.
+- A slot on its second bin with no recent picks and no usual rate has no empty time or margin. It's planned last.
+- A slot with both bins, or one that has run out, has its usual rate only if no parts were picked in the window. Its empty time doesn't depend on its rate, so rule 8 isn't at stake.
+- Picks that are exactly as fast as the usual rate give the rate, and it isn't marked as usual.
+- A forecast gives a usual rate as the caller wrote it, and not per the window.
 - A slot that needs a bin and is on no route is unsaveable, with `NoRoute` in place of minutes.
 - Before late bins are placed, a slot isn't unsaveable if it could join a planned loop, or have one of its own before or after any, with nothing late.
 - The more urgent slot is the one that a cart has to leave sooner for, by its quickest route. On a tie, it's the earlier in the slot list.
