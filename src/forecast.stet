@@ -27,6 +27,9 @@ pub data Slot {
   bin_size: Parts,
   // How long a runner takes to unload a bin here.
   unloading: WorkTime,
+  // How fast its parts usually go. This is its rate when none were picked in the window, and also
+  // while it's on its second bin and its picks are slower.
+  usual_rate: UsualRate? = none,
 }
 
 pub data Event { at: Moment, change: Change }
@@ -44,13 +47,18 @@ pub type Stock =
 // A rate of use, as an exact fraction: so many parts per so much time.
 pub data Rate { parts: u64, per: Window }
 
+// A rate of at least one part.
+pub type UsualRate = Rate where it.parts >= 1
+
 // Where a slot stands now.
 pub data Forecast {
   slot: Slot,
   stock: Stock,
   rate: Rate,
+  // Whether `rate` is the slot's usual rate, and not that of its picks in the window.
+  is_usual_rate: Bool,
   // When the second bin is projected to be empty, or when it ran out. There's no such time while
-  // the first bin has parts, or while nothing is being picked.
+  // the first bin has parts, or while the rate is zero.
   empty_at: Moment?,
 }
 
@@ -107,8 +115,13 @@ pub fn Forecast.new(slot: Slot, events: [Event], now: Moment, window: Window) ->
     stock = next
   }
 
-  rate = recent_rate(so_far, now, window)
-  Forecast { slot, stock, rate, empty_at: stock.empty_at(rate, now) }
+  recent = recent_rate(so_far, now, window)
+  (rate, is_usual_rate) = match slot.usual_rate {
+    some(usual) if recent.gives_way_to(usual, stock) => (usual, true)
+    else => (recent, false)
+  }
+
+  Forecast { slot, stock, rate, is_usual_rate, empty_at: stock.empty_at(rate, now) }
 }
 
 pub fn Forecast.needs_bin(self) -> Bool { @stock is not :two_bins }
@@ -147,6 +160,13 @@ fn recent_rate(events: [Event], now: Moment, window: Window) -> Rate {
   }
 
   Rate { parts, per: window }
+}
+
+// Whether the usual rate is used in place of this rate of recent picks. On a second bin, slower
+// picks give way too, or the first pick after a stop would make the bin seem to last longer.
+fn Rate.gives_way_to(self, usual: Rate, stock: Stock) -> Bool {
+  is_slower = i128(@parts) * usual.per.micros() < i128(usual.parts) * @per.micros()
+  @parts == 0 or (is_slower and stock is :second_bin(_))
 }
 
 // Rounds down to a microsecond. A time beyond the end of the calendar counts as never.

@@ -11,6 +11,7 @@ fn forecast_for(id: Str, stock: Stock, lasts: Duration?) -> Forecast {
     slot: Slot { id, bin_size: 10, unloading: 1m },
     stock,
     rate: Rate { parts: 1, per: 1h },
+    is_usual_rate: false,
     empty_at: lasts.map(time => now + time),
   }
 }

@@ -23,6 +23,7 @@ fn forecast_for(id: Str, unloading: Duration, empty_at: Moment?) -> Forecast {
     slot: Slot { id, bin_size: 1, unloading },
     stock: :second_bin(1),
     rate: Rate { parts: 1, per: 1h },
+    is_usual_rate: false,
     empty_at,
   }
 }

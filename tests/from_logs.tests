@@ -158,7 +158,13 @@ fn Shift.forecast(self, slot: Slot) -> Forecast {
     else => none
   }
 
-  Forecast { slot, stock, rate: Rate { parts: u64(parts), per: @window }, empty_at }
+  Forecast {
+    slot,
+    stock,
+    rate: Rate { parts: u64(parts), per: @window },
+    is_usual_rate: false,
+    empty_at,
+  }
 }
 
 // A stop's time and margin, or a shortfall.

@@ -61,6 +61,7 @@ fn Market.forecasts(self) -> List<Forecast> {
       else => :second_bin(1)
     },
     rate: Rate { parts: 1, per: 1h },
+    is_usual_rate: false,
     empty_at: @racks[index].lasts.map(lasts => moment(lasts)),
   })
 }

@@ -90,6 +90,7 @@ fn Market.plan(self) -> (List<Timetable>, List<Unsaveable>) {
     slot: Slot { id: "{index}", bin_size: 1, unloading: 1m * @racks[index].unloading },
     stock: if @racks[index].is_due { :second_bin(1) } else { :two_bins },
     rate: Rate { parts: 1, per: 1h },
+    is_usual_rate: false,
     empty_at: @racks[index].lasts.map(minutes => now + 1m * minutes),
   })
 

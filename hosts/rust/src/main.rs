@@ -25,6 +25,7 @@ fn main() -> Result<(), BoxError> {
         id: id.into(),
         bin_size,
         unloading: Micros::from_secs(30),
+        usual_rate: None,
     });
     let routes = [Route {
         runner: "Ann".into(),

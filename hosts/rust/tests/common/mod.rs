@@ -25,7 +25,7 @@ pub fn now() -> SystemTime {
 }
 
 pub fn slot(id: &str) -> Slot {
-    Slot { id: id.into(), bin_size: 100, unloading: Micros::from_secs(30) }
+    Slot { id: id.into(), bin_size: 100, unloading: Micros::from_secs(30), usual_rate: None }
 }
 
 pub fn route(runner: &str, cart_bins: u32, slots: &[Slot]) -> Route {
