@@ -136,3 +136,14 @@ test "the largest and smallest numbers give a plan or a refusal, and never a pan
     expect stops + plan.unsaveable.size == if now < noon { 0 } else { 2 }
   }
 }
+
+test "the largest and smallest usual rates give a plan" {
+  write_logs()
+  longest = 1us * (1 << 60)
+  now = each(noon, noon + 1h, Moment.epoch() + 1us * forecast.end_of_calendar - 1h)
+  usual_rate = forecast.Rate { parts: each(1, u64.max_value()), per: each(1us, 1h, longest) }
+  slots = ["bolts", "nuts"].map(id => Slot { ..slot_named(id), usual_rate })
+  ann = route("Ann", 1, ["bolts", "nuts"])
+  plan = make_plan("logs", slots, [ann], now, each(1us, 30m, longest), each(false, true))
+  expect plan.timetables[0].loops.sum(lap => lap.stops.size) + plan.unsaveable.size == 2
+}

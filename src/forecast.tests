@@ -3,8 +3,8 @@ const bolts = Slot { id: "bolts", bin_size: 100, unloading: 30s }
 fn minute(n: Int) -> Moment { Moment.epoch() + 1m * n }
 
 // The forecast at minute 60, with a window of 30 minutes.
-fn forecast_of(events: [(Int, Change)]) -> Forecast {
-  Forecast(bolts, events.map(((at, change)) => Event { at: minute(at), change }), minute(60), 30m)
+fn forecast_of(events: [(Int, Change)], slot: Slot = bolts) -> Forecast {
+  Forecast(slot, events.map(((at, change)) => Event { at: minute(at), change }), minute(60), 30m)
 }
 
 test "a slot with no card needs nothing, however much is picked" {
@@ -75,10 +75,33 @@ test "the empty time rounds down, and is never if it's beyond the calendar" {
   expect Stock.second_bin(4_000_000_000).empty_at(Rate { parts: 1, per: 24h }, now) is none
 }
 
+test "the largest and smallest usual rates are compared and projected exactly" {
+  (most, longest) = (u64.max_value(), 1us * (1 << 60))
+  fast = Slot { ..bolts, usual_rate: Rate { parts: most, per: each(1us, 30m) } }
+  slow = Slot { ..bolts, usual_rate: Rate { parts: 1, per: longest } }
+  quiet: List<(Int, Change)> = [(10, :empty)]
+  busy = quiet + [(40, :pick(50))]
+
+  expect forecast_of(quiet, fast).empty_at == minute(60)
+  expect forecast_of(busy, fast).empty_at == minute(60)
+  expect forecast_of(quiet, slow).empty_at is none
+  expect forecast_of(busy, slow).empty_at == minute(90)
+}
+
 test "one more pick never makes a slot last longer" (steps: [(u8, Change)], at: u8, parts: Parts) {
   events = steps.map(((time, change)) => (Int(time % 64), change))
   before = forecast_of(events).empty_at else return
   expect forecast_of(events + [(Int(at % 64), :pick(parts))]).empty_at is some(after)
+    and after <= before
+}
+
+test "nor does it with a usual rate" (steps: [(u8, u8)], at: u8, parts: u8, usual: u8) {
+  // The picks are small, so that the slot is often on its second bin, and slower than usual.
+  picks = steps.map(((time, picked)) => (Int(time % 64), Change.pick(picked % 16)))
+  events = picks + [(each(0, 45), Change.empty)]
+  slot = Slot { ..bolts, usual_rate: Rate { parts: 1 + u64(usual), per: 1h } }
+  before = forecast_of(events, slot).empty_at else panic("it has a card and a usual rate")
+  expect forecast_of(events + [(Int(at % 64), :pick(parts % 16))], slot).empty_at is some(after)
     and after <= before
 }
 

@@ -67,6 +67,17 @@ fn random_shift(seed: Int) -> Shift {
   }
 }
 
+// Most of the slots get a usual rate, which is often exactly that of their picks.
+fn Shift.with_usual_rates(self, seed: Int) -> Shift {
+  var rng = random.new(seed), slots = copy @slots
+  for edit slot in slots {
+    per = [@window, @window * 2, @tick_length, 7m][rng.below(4)]
+    if rng.below(4) > 0 { slot.usual_rate = Rate { parts: u64(1 + rng.below(8)), per } }
+  }
+
+  Shift { ..self, slots }
+}
+
 fn Shift.plan(self) -> Plan {
   for name in file_names {
     var text: Text = "time,slot,quantity,event\n"
@@ -152,19 +163,21 @@ fn Shift.forecast(self, slot: Slot) -> Forecast {
     .sum(line => line.quantity)
 
   stock = @stock(slot)
+  var rate = Rate { parts: u64(parts), per: @window }, is_usual_rate = false
+  if slot.usual_rate is some(usual) {
+    // Picks are slower if there are fewer than the window would usually have.
+    usual_parts = (Int(usual.parts) * @window.micros()).ceil_div(usual.per.micros())
+    is_usual_rate = if stock is :second_bin(_) { parts < usual_parts } else { parts == 0 }
+    if is_usual_rate { rate = usual }
+  }
+
   empty_at: Moment? = match stock {
     :ran_out(at) => at
-    :second_bin(left) if parts > 0 => @moment(@now) + @window * Int(left) / parts
+    :second_bin(left) if rate.parts > 0 => @moment(@now) + rate.per * Int(left) / Int(rate.parts)
     else => none
   }
 
-  Forecast {
-    slot,
-    stock,
-    rate: Rate { parts: u64(parts), per: @window },
-    is_usual_rate: false,
-    empty_at,
-  }
+  Forecast { slot, stock, rate, is_usual_rate, empty_at }
 }
 
 // A stop's time and margin, or a shortfall.
@@ -191,6 +204,11 @@ fn outcomes_in(plan: Plan, id: Str) -> List<Outcome> {
 
 fn check_shift(seed: Int) {
   shift = random_shift(seed)
+  check_plan(shift, seed)
+  check_plan(shift.with_usual_rates(seed), seed)
+}
+
+fn check_plan(shift: Shift, seed: Int) {
   plan = shift.plan()
   forecasts = shift.slots.map(slot => shift.forecast(slot))
   expect (seed, plan.forecasts) == (seed, forecasts)
