@@ -2,7 +2,8 @@
 
 use std::time::{Duration, SystemTime, UNIX_EPOCH};
 use stet_refill::stet::{self, BoxError, Micros};
-use stet_refill::{plan_refills_with_late_bins, Place, Plan, Route, Shortfall, Slot, Travel};
+use stet_refill::{plan_refills_with_late_bins, Forecast, Plan, Shortfall, Stock};
+use stet_refill::{Place, Rate, Route, Slot, Travel};
 
 /// The dock is two minutes from the racks, and each rack is a minute from the next.
 struct Floor;
@@ -25,7 +26,7 @@ fn main() -> Result<(), BoxError> {
         id: id.into(),
         bin_size,
         unloading: Micros::from_secs(30),
-        usual_rate: None,
+        usual_rate: (id == "washers").then_some(Rate { parts: 10, per: Micros::from_secs(60) }),
     });
     let routes = [Route {
         runner: "Ann".into(),
@@ -52,7 +53,8 @@ fn print(plan: &Plan) -> Result<(), BoxError> {
                     Some(margin) => format!("{:.1} min to spare", margin.0 as f64 / 60e6),
                     None => "not being picked".into(),
                 };
-                bins.push((stop.position, stop.restocked_at, &stop.slot, margin));
+                let note = margin + estimate_mark(&plan.forecasts[stop.slot_index]);
+                bins.push((stop.position, stop.restocked_at, &stop.slot, note));
             }
             for bin in &lap.late_bins {
                 bins.push((bin.position, bin.restocked_at, &bin.slot, "late bin".into()));
@@ -67,7 +69,8 @@ fn print(plan: &Plan) -> Result<(), BoxError> {
     for lost in &plan.unsaveable {
         match lost.shortfall {
             Shortfall::Minutes(minutes) => {
-                println!("Can't save {}: {minutes} min short", lost.slot)
+                let mark = estimate_mark(&plan.forecasts[lost.slot_index]);
+                println!("Can't save {}: {minutes} min short{mark}", lost.slot)
             }
             Shortfall::NoRoute => println!("Can't save {}: no route passes it", lost.slot),
         }
@@ -79,6 +82,14 @@ fn print(plan: &Plan) -> Result<(), BoxError> {
         println!("Still being written: {log}");
     }
     Ok(())
+}
+
+/// A margin or a shortfall is an estimate if the empty time was projected at the usual rate.
+fn estimate_mark(forecast: &Forecast) -> &'static str {
+    match forecast.stock {
+        Stock::SecondBin(_) if forecast.is_usual_rate => " (estimated from its usual rate)",
+        _ => "",
+    }
 }
 
 fn clock(time: SystemTime) -> Result<String, BoxError> {
