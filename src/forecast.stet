@@ -249,6 +249,32 @@ pub proof fn second_scan_is_ignored(
   }
 }
 
+// A usual rate never changes what a slot holds or whether it needs a bin, and never hides a
+// shortage that its picks show.
+pub proof fn usual_rate_only_warns_sooner(
+  slot: Slot,
+  usual: UsualRate,
+  events: [Event],
+  now: Moment,
+  window: Window,
+) {
+  require slot.usual_rate is none
+
+  claim if Forecast(slot, events, now, window) returns without
+      and Forecast(Slot { ..slot, usual_rate: usual }, events, now, window) returns with_usual {
+    with_usual.stock == without.stock
+      and with_usual.needs_bin() == without.needs_bin()
+      and if without.empty_at is some(before) {
+        with_usual.empty_at is some(after) and after <= before
+      }
+  }
+
+  if Forecast(slot, events, now, window) returns without
+      and Forecast(Slot { ..slot, usual_rate: usual }, events, now, window) returns with_usual {
+    faster_use_never_lasts_longer(without.stock, without.rate, with_usual.rate, now)
+  }
+}
+
 // One more pick never moves a slot's empty time later, or to never.
 pub proof fn more_picks_never_last_longer(
   slot: Slot,
@@ -268,7 +294,9 @@ pub proof fn more_picks_never_last_longer(
 
   history.pick_never_adds_stock(events, pick, more, now, slot.bin_size)
   if Forecast(slot, events, now, window) returns without
-      and Forecast(slot, more, now, window) returns with_pick {
+      and Forecast(slot, more, now, window) returns with_pick
+      and without.stock is :second_bin(_)
+      and with_pick.stock is :second_bin(_) {
     faster_use_never_lasts_longer(without.stock, without.rate, with_pick.rate, now)
     less_stock_never_lasts_longer(without.stock, with_pick.stock, with_pick.rate, now)
   }

@@ -6,10 +6,26 @@ import ./forecast { Event, Forecast, Stock }
 
 // The forecast's stock and rate are those that the events call for.
 pub spec fn supports(events: [Event], forecast: Forecast, now: Moment, window: Duration) -> Bool {
-  forecast.rate.per == window
-    and forecast.rate.parts == picked_between(events, now.micros() - window.micros(), now.micros())
+  has_rate_for(
+    forecast,
+    picked_between(events, now.micros() - window.micros(), now.micros()),
+    window,
+  )
     and tally(in_order(events, now), forecast.slot.bin_size)
       .shows(forecast.stock, forecast.slot.bin_size)
+}
+
+// The rate is these parts per the window, unless it's marked as the slot's usual rate. That's when
+// the slot has one and no parts were picked, or, on a second bin, fewer than usual.
+pub spec fn has_rate_for(forecast: Forecast, parts: Int, window: Duration) -> Bool {
+  if forecast.slot.usual_rate is some(usual)
+      and (parts == 0
+        or (forecast.stock is :second_bin(_)
+          and parts * usual.per.micros() < usual.parts * window.micros())) {
+    return forecast.is_usual_rate and forecast.rate == usual
+  }
+
+  not forecast.is_usual_rate and forecast.rate.parts == parts and forecast.rate.per == window
 }
 
 // The parts that were picked after one time, and up to and at another.
