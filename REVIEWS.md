@@ -45,3 +45,56 @@ All of it went through the released crate, from a Rust caller that isn't committ
 - About 14,000 calls while logs were being rotated. None that returned a plan lost or repeated an event.
 - Extreme sizes, rates and times, a `Travel` that fails, panics or gives a negative time, and 16 calls at once.
 - Up to 5,000 slots for 1 to 50 runners, many of them overloaded. The slowest plan took 12 s, and I didn't reach the minutes that README.md warns of.
+
+## 2027-01-07, at e8e1ac4
+I looked where the review above didn't, and found two more bugs: one in reading the folder, and one in a promise of README.md's. The bug above is still open. The examples have the same defaults as above.
+
+### Bug: a log that's replaced during a call can be lost, or counted twice
+NOTES.md says "If a log is added, renamed or replaced while the folder is being read, it's all read again." Take these logs, each under the usual header:
+
+    archive.csv   no events
+
+    filler.csv    2027-01-07T05:00:00Z,A,1,pick      a million times, to give you time to act
+
+    line.csv      2027-01-07T07:40:00Z,A,,empty
+                  2027-01-07T07:50:00Z,A,90,pick
+
+Call `plan_refills`. While it has filler.csv open, copy line.csv over archive.csv, and then write line.csv again with just its header.
+
+- **The right answer** is the one that calls before and after both give. A has 10 parts left, empties at 08:03:20, and has a stop at 08:01:30. Its events were in the folder the whole time. A failed call would do too.
+- **The program** says that A has both bins. It has no stop, isn't unsaveable, and nothing warns. That was so in 20 calls of 20.
+- **With other names, the events count twice.** Call the first two logs previous.csv and m-filler.csv. Then A's rate is 180, it ran out at 07:50, and nobody is sent to it.
+- **New files in place of the old can do the same.** Remove archive.csv, copy line.csv to that name, remove line.csv, and create it again. On ext4, 19 calls of 20 lost the events. On tmpfs, none did.
+
+Only a call that the change overlaps is wrong. Rotating by renaming, or by copying to a name that's new, gave no wrong plan.
+
+### Bug: a pick that spans two bins gives more stock than README.md promises
+README.md says that it's tested that the count "gives the stock that's really on the shelf, if each first bin's card is scanned as it empties, and each pick and refill is logged once". This log meets both conditions, for a slot that starts with two full bins:
+
+    2027-01-07T07:35:00Z,A,90,pick
+    2027-01-07T07:45:00Z,A,90,pick
+    2027-01-07T07:45:00Z,A,,empty
+
+- **The right answer,** by that sentence, is 20 parts left, and a margin of 1:50. The second pick took the first bin's last 10, and 80 from the second bin.
+- **The program** says 100 parts, and a margin of 15:10.
+
+The card isn't late, as in question 2 above, and the times aren't coarse. It happens whenever a pick is more than what's left in the first bin. In simulated shifts with picks of 7, 12 or 30, one forecast in seven had the wrong stock, by up to 20 parts too many. With picks that divide a bin exactly, none did. The program does follow README.md's rule for counting, and the ticket's case 4 expects that rule, so it may be the promise that's wrong.
+
+### For the owner to decide
+README.md or NOTES.md allows each of these, and I saw each one. They're numbered on from the list above.
+
+11. **Should a caller be able to say which bins are already on a cart?** I ran shifts with two runners on one route, and made a new plan whenever either was at the dock. Of 3,490 bins, 1,368 came to a slot that had both bins by then. With one runner, none did.
+12. **Should a slot with no empty time be able to use up another's margin?** Ann's route is B, A, and A empties at 08:03:01. B needs a bin, and has no empty time. With a cart of 1, A has 31 seconds to spare. With a cart of 2, she unloads at B first, and A has 1 second.
+13. **Should a refill's quantity count?** A refill with a quantity of 0 is a full bin. After a card at 07:40, that refill at 07:45 and a pick of 90 at 07:50, A has both bins and no stop. A refill of 2 is one bin, so a slot that had run out is called run out again when it still has a full one.
+14. **Should picks at a slot that's thought to have run out be reported?** They show that a refill wasn't logged. Take a card at 07:10, an unlogged refill, a pick of 100 and a card at 07:50, and a pick of 10 at 07:55. A has 90 left, but it's unsaveable, and `plan_refills` sends nobody.
+15. **Should a small market be searched further?** Three slots are enough to lose one. A empties at 08:02, and B and C at 08:04. Ann has a cart of 1 and Bob a cart of 2, and both have the route A, B, C. Ann could save C, and Bob A and B. The plan gives A to Ann and C to Bob, and B is 3 minutes short.
+16. **Is three minutes too long for a plan?** I reached the time that README.md warns of. Take 5,000 slots that all empty at 08:33, and 50 runners with carts of 100, who each pass them all, with legs of 0.1 s. That took 187 s, and left 2,350 unsaveable. With 2,000 slots that empty at 08:13, and carts of 30, it took 13 to 16 s, where README.md says up to 11.
+
+### What I tried
+All of it went through the released crate, from Rust callers that aren't committed.
+- Six ways to rotate or replace a log during a call, and about 5,400 calls while a log was being appended to, in whole lines and in pieces. Appending never lost or changed an event.
+- 48 shifts of eight hours against a simulated shelf, with runners who follow each new plan.
+- 120,000 markets of 2 to 4 slots, built around a plan that saves them all. A lone runner always saved them all, and two lost a slot in 207 of 60,000. In 90,000 random ones, a bigger cart or one more runner never left more slots unsaveable.
+- 70,000 calls in one process, with bad logs, a `Travel` that fails or panics, and short-lived threads. No memory, threads or open files leaked. A future that's sent to another thread, a call from inside `Travel`, and a stack of 32 KB all work.
+- Relative, linked and invalid folder paths, absolute links, a pipe named .csv, UTF-16, trailing NULs, and slot ids such as `#1`, `NA` and `007`.
+- A log of 4.6 GB, which took 24 s and 6 GB of memory, 100,000 logs, a million unknown slots, and the time for 1,600 kinds of busy market of 500 slots. The slowest of those took 1 s.
