@@ -16,6 +16,9 @@ pub data Plan {
   unsaveable: List<Unsaveable>,
   // The stock, rate of use and projected empty time of each slot, in the order of the slot list.
   forecasts: List<Forecast>,
+  // The slots whose card has probably been missed, in the order of the slot list. Each is thought
+  // to have both bins, so it gets no bin, but more has been picked than its first could hold.
+  overdue_cards: List<Text>,
   // The slots that the logs mention and the slot list doesn't, sorted. Nothing is planned for them.
   unknown_slots: List<Text>,
   // The logs whose last line was left out, because it was only partly written.
@@ -222,6 +225,7 @@ fn make_plan(
     timetables,
     unsaveable,
     forecasts,
+    overdue_cards: [],
     unknown_slots: logs.slots_other_than(Set.of(slots.map(slot => slot.id))),
     unfinished_logs: logs.unfinished,
   }

@@ -3,7 +3,7 @@
 
 import system { FakeDisk }
 import time
-import /refill { plan_refills }
+import /refill { Plan, plan_refills, plan_refills_with_late_bins }
 import /src/forecast { Slot, Stock }
 import /src/planner { Shortfall }
 import /src/routes { FakeFloor, Travel, route }
@@ -28,20 +28,32 @@ data Outcome {
   empty_at: Moment? = none,
   margins: List<Duration?> = [],
   shortfalls: List<Shortfall> = [],
+  overdue_cards: List<Text> = [],
   unfinished_logs: List<Text> = [],
 }
 
+// It has to be the same with late bins and without.
 fn outcome() -> Outcome {
-  slot = Slot { id: "A", bin_size: 100, unloading: 30s }
-  plan = plan_refills("logs", [slot], [route("Ann", 2, ["A"])], at("08:00:00"), 30m)
+  slots = [Slot { id: "A", bin_size: 100, unloading: 30s }]
+  (laps, now) = ([route("Ann", 1, ["A"])], at("08:00:00"))
+  without = outcome_of(plan_refills("logs", slots, laps, now, 30m))
+  expect outcome_of(plan_refills_with_late_bins("logs", slots, laps, now, 30m)) == without
+  without
+}
+
+fn outcome_of(plan: Plan) -> Outcome {
   Outcome {
     stock: plan.forecasts[0].stock,
     empty_at: plan.forecasts[0].empty_at,
     margins: plan.timetables[0].loops.flat_map(lap => lap.stops.map(stop => stop.margin)),
     shortfalls: plan.unsaveable.map(lost => lost.shortfall),
+    overdue_cards: plan.overdue_cards,
     unfinished_logs: plan.unfinished_logs,
   }
 }
+
+const both_bins = Outcome { stock: :two_bins }
+const overdue = Outcome { stock: :two_bins, overdue_cards: ["A"] }
 
 fn saved(left: u32, until: Str, margin: Duration) -> Outcome {
   Outcome { stock: :second_bin(left), empty_at: at(until), margins: [margin] }
@@ -66,7 +78,7 @@ test "a pick at the time of a card comes from the first bin, wherever they're wr
 
 test "a refill at the time of a card answers it, even if it's written first" {
   write_log("line.csv", [pick("07:45:00", 60), refill("07:50:00"), card("07:50:00")])
-  expect outcome() == Outcome { stock: :two_bins }
+  expect outcome() == both_bins
 }
 
 test "a card that's scanned again a second later leaves the second bin alone" {
@@ -126,4 +138,43 @@ test "a pick that's cut short is left out, even under a header with spaces" {
   )
   expect outcome()
     == Outcome { stock: :second_bin(100), margins: [none], unfinished_logs: ["a.csv"] }
+}
+
+test "a card is overdue once more than a bin has been picked, and the slot gets no bin" {
+  write_log("a.csv", [pick("07:40:00", 100)])
+  expect outcome() == both_bins
+  write_log("b.csv", [pick("07:45:00", 95)])
+  expect outcome() == overdue
+
+  // A card that comes late ends the warning, and the second bin is taken to be full.
+  write_log("c.csv", [card("07:50:00")])
+  expect (outcome().stock, outcome().overdue_cards) == (:second_bin(100), [])
+}
+
+test "picks up to now count from the last card, and not from its refill or the window's start" {
+  write_log("a.csv", [card("07:00:00"), pick("07:10:00", 80), refill("07:20:00")])
+  write_log("b.csv", [pick("07:50:00", 21)])
+  expect outcome() == overdue
+  write_log("b.csv", [each(pick("07:50:00", 20), pick("08:01:00", 21))])
+  expect outcome() == both_bins
+}
+
+test "a refill that finds both bins ends the warning" {
+  write_log("a.csv", [card("07:00:00"), pick("07:10:00", 80), refill("07:20:00")])
+  write_log("b.csv", [pick("07:50:00", 21), refill("07:55:00")])
+  expect outcome() == both_bins
+}
+
+test "a repeat doesn't put off the warning" {
+  write_log("a.csv", [card("07:00:00"), pick("07:00:10", 80), card("07:00:20")])
+  write_log("b.csv", [refill("07:20:00"), pick("07:50:00", 21)])
+  expect outcome() == overdue
+}
+
+test "a second bin's card is overdue too, until it's scanned" {
+  write_log("a.csv", [card("07:00:00"), pick("07:10:00", 100), refill("07:20:00")])
+  write_log("b.csv", [refill("07:22:00"), pick("07:50:00", 1)])
+  expect outcome() == overdue
+  write_log("c.csv", [card("07:21:00")])
+  expect outcome() == both_bins
 }
