@@ -52,6 +52,17 @@ export fn plan_refills(
 
   claim if succeeds {
     any read_folder returned read {
+      result.overdue_cards
+        == slots
+          .filter(
+            slot => history.is_card_overdue(read.events.get(slot.id) else [], slot.bin_size, now)
+          )
+          .map(slot => slot.id)
+    }
+  }
+
+  claim if succeeds {
+    any read_folder returned read {
       result.unfinished_logs == read.unfinished and every id: Text {
         result.unknown_slots.has(id) == (read.events.has(id) and slots.all(slot => slot.id != id))
       }
@@ -125,6 +136,17 @@ export fn plan_refills_with_late_bins(
       folder == system.any_path(log_folder) and every forecast in result.forecasts {
         history.supports(read.events.get(forecast.slot.id) else [], forecast, now, window)
       }
+    }
+  }
+
+  claim if succeeds {
+    any read_folder returned read {
+      result.overdue_cards
+        == slots
+          .filter(
+            slot => history.is_card_overdue(read.events.get(slot.id) else [], slot.bin_size, now)
+          )
+          .map(slot => slot.id)
     }
   }
 

@@ -15,6 +15,12 @@ pub spec fn supports(events: [Event], forecast: Forecast, now: Moment, window: D
       .shows(forecast.stock, forecast.slot.bin_size)
 }
 
+// The slot is thought to have both bins, but more has been picked than its first could hold.
+pub spec fn is_card_overdue(events: [Event], bin_size: Int, now: Moment) -> Bool {
+  total = tally(in_order(events, now), bin_size)
+  total.empty_bins == 0 and total.used > bin_size
+}
+
 // The rate is these parts per the window, unless it's marked as the slot's usual rate. That's when
 // the slot has one and no parts were picked, or, on a second bin, fewer than usual.
 pub spec fn has_rate_for(forecast: Forecast, parts: Int, window: Duration) -> Bool {
@@ -53,12 +59,15 @@ pub spec fn in_order(events: [Event], now: Moment) -> [Event] {
 // How many bins are empty, the parts taken from a lone bin, and when the count last changed.
 // `is_unscanned` says that the picks have emptied a bin since the last card, and since the slot
 // last had both. `last_card` is the time of the last card that wasn't a repeat, until a refill.
+// `used` is the parts picked since the latest of the start, a card that wasn't a repeat, and a
+// refill that found both bins.
 pub spec data Tally {
   empty_bins: Int,
   taken: Int,
   since: Moment,
   is_unscanned: Bool,
   last_card: Moment?,
+  used: Int,
 }
 
 pub spec fn tally(history: [Event], bin_size: Int) -> Tally {
@@ -72,6 +81,7 @@ pub spec fn tally(history: [Event], bin_size: Int) -> Tally {
     since: Moment.epoch(),
     is_unscanned: false,
     last_card: none,
+    used: 0,
   }
 
   tally(history[..history.size - 1], bin_size).after(event, bin_size)
@@ -79,9 +89,10 @@ pub spec fn tally(history: [Event], bin_size: Int) -> Tally {
 
 spec fn Tally.after(self, event: Event, bin_size: Int) -> Tally {
   match event.change {
-    :pick(_) => @count(event, bin_size)
+    :pick(parts) => Tally { ..@count(event, bin_size), used: @used + parts }
     :empty if @last_card is some(at) and event.at - at < 30s => self
-    :empty => Tally { ..@count(event, bin_size), last_card: event.at }
+    :empty => Tally { ..@count(event, bin_size), last_card: event.at, used: 0 }
+    :refill if @empty_bins == 0 => Tally { ..self, used: 0 }
     :refill => Tally { ..@count(event, bin_size), last_card: none }
   }
 }

@@ -130,9 +130,9 @@ fn Shift.without_repeats(self, history: [Line]) -> List<Line> {
 }
 
 // Counts the bins that are empty, and takes parts out of the last one singly.
-fn Shift.stock(self, slot: Slot) -> Stock {
+fn Shift.stock(self, slot: Slot, history: [Line]) -> Stock {
   var empty_bins = 0, taken = 0, last_emptied = 0, is_unscanned = false
-  for line in @without_repeats(@history(slot)) {
+  for line in @without_repeats(history) {
     before = empty_bins
     match line.kind {
       :empty if is_unscanned => is_unscanned = false
@@ -162,7 +162,7 @@ fn Shift.forecast(self, slot: Slot) -> Forecast {
     .filter(line => line.kind == :pick and @moment(line.tick) > @moment(@now) - @window)
     .sum(line => line.quantity)
 
-  stock = @stock(slot)
+  stock = @stock(slot, @history(slot))
   var rate = Rate { parts: u64(parts), per: @window }, is_usual_rate = false
   if slot.usual_rate is some(usual) {
     // Picks are slower if there are fewer than the window would usually have.
@@ -178,6 +178,21 @@ fn Shift.forecast(self, slot: Slot) -> Forecast {
   }
 
   Forecast { slot, stock, rate, is_usual_rate, empty_at }
+}
+
+// Adds up the picks backward, as far as a card, or a refill that found both bins.
+fn Shift.is_card_overdue(self, slot: Slot) -> Bool {
+  history = @without_repeats(@history(slot))
+  var parts = 0
+  for at, line in reverse history {
+    match line.kind {
+      :pick => parts += line.quantity
+      :empty => break
+      :refill => if @stock(slot, history[..at]) == :two_bins { break }
+    }
+  }
+
+  @stock(slot, history) == :two_bins and parts > slot.bin_size
 }
 
 // A stop's time and margin, or a shortfall.
@@ -215,6 +230,9 @@ fn check_plan(shift: Shift, seed: Int) {
   for forecast in forecasts {
     expect (seed, outcomes_in(plan, forecast.slot.id)) == (seed, shift.outcomes(forecast))
   }
+
+  overdue = shift.slots.filter(slot => shift.is_card_overdue(slot)).map(slot => slot.id)
+  expect (seed, plan.overdue_cards) == (seed, overdue)
 
   unknown = slot_ids.filter(id => {
     shift.lines.any(line => line.slot == id) and not shift.slots.any(slot => slot.id == id)
