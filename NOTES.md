@@ -9,7 +9,7 @@
 3. Every slot whose first bin is empty is a stop on exactly one loop or listed as unsaveable, never both. No other slot is either. A late bin isn't a stop.
 4. A slot's projected empty time never moves later when its rate of use rises.
 5. A runner is never sent out before now, before they're at the dock, or before they're back from their last loop and have loaded the cart.
-6. Renaming logs, or moving whole lines within or between them, never changes a forecast, a loop or the unsaveable slots.
+6. Renaming logs, or moving whole lines within or between them, never changes a forecast, a loop, the unsaveable slots or the overdue cards.
 7. A repeat of a card changes nothing, and a slot with a card and no refill at that time or since still needs a bin.
 8. One more pick in the logs never makes a slot last longer.
 9. The same input always gives the same plan, so no search has a time limit.
@@ -17,6 +17,7 @@
 11. When late bins are asked for, each unsaveable slot on a route gets exactly one for each of its bins that's empty now, and no other slot gets any. Otherwise there are none.
 12. A slot with no usual rate has the rate of its picks in the window, even if that's none.
 13. A usual rate never changes what a slot is thought to hold, or whether it needs a bin.
+14. A slot's card is listed as overdue exactly when it's thought to have both bins, and has had more than its bin size picked since the latest of the start of the logs, its last card that wasn't a repeat, and its last refill that found it with both bins. That changes no forecast, loop or unsaveable slot.
 
 ## Other rules
 - Events after `now` are ignored. The window leaves out its first instant and includes `now`.

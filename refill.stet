@@ -1,9 +1,9 @@
 // Times runners' loops, so that each two-bin slot is restocked before its second bin empties.
 
 import system
-import ./src/forecast { Forecast, Slot, Window }
+import ./src/forecast { Forecast, Report, Slot, Window }
 import ./src/history
-import ./src/logs { LogProblem, read_folder }
+import ./src/logs { LogProblem, Logs, read_folder }
 import ./src/planner { Unsaveable, assign, assign_with_late_bins }
 import ./src/routes { LayoutProblem, Route, time_routes }
 import ./src/rules
@@ -230,7 +230,7 @@ fn make_plan(
 ) -> Plan {
   courses = time_routes(routes, slots, now, bins_per_slot: if with_late_bins { 2 } else { 1 })
   logs = read_folder(system.any_path(log_folder))
-  forecasts = slots.map(slot => Forecast(slot, logs.events_at(slot.id), now, window))
+  (forecasts, overdue_cards) = report_on(slots, logs, now, window)
   (timetables, unsaveable) = if with_late_bins {
     assign_with_late_bins(forecasts, courses)
   } else {
@@ -247,8 +247,30 @@ fn make_plan(
     timetables,
     unsaveable,
     forecasts,
-    overdue_cards: [],
+    overdue_cards,
     unknown_slots: logs.slots_other_than(Set.of(slots.map(slot => slot.id))),
     unfinished_logs: logs.unfinished,
   }
+}
+
+// Returns each slot's forecast, and the slots whose cards are overdue.
+fn report_on(
+  slots: [Slot],
+  read: Logs,
+  now: Moment,
+  window: Window,
+) -> (List<Forecast>, List<Text>) {
+  claim result.1
+    == slots
+      .filter(slot => history.is_card_overdue(read.events.get(slot.id) else [], slot.bin_size, now))
+      .map(slot => slot.id)
+
+  var forecasts = List<Forecast>(), overdue_cards = List<Text>()
+  for slot in slots {
+    report = Report(slot, read.events_at(slot.id), now, window)
+    forecasts.push(report.forecast)
+    if report.is_card_overdue { overdue_cards.push(slot.id) }
+  }
+
+  (forecasts, overdue_cards)
 }

@@ -62,12 +62,18 @@ pub data Forecast {
   empty_at: Moment?,
 }
 
+// All that a slot's events say about it. The warning isn't part of the forecast, because it can
+// depend on events that are too old for any forecast to need.
+pub data Report { forecast: Forecast, is_card_overdue: Bool }
+
 // The events may be in any order.
-pub fn Forecast.new(slot: Slot, events: [Event], now: Moment, window: Window) -> Forecast {
-  claim result.slot == slot
-  claim history.supports(events, result, now, window)
-  claim if result.stock is :ran_out(at) { result.empty_at == at and at <= now }
-  claim result.empty_at == result.stock.empty_at(result.rate, now)
+pub fn Report.new(slot: Slot, events: [Event], now: Moment, window: Window) -> Report {
+  spec forecast = result.forecast
+  claim forecast.slot == slot
+  claim history.supports(events, forecast, now, window)
+  claim if forecast.stock is :ran_out(at) { forecast.empty_at == at and at <= now }
+  claim forecast.empty_at == forecast.stock.empty_at(forecast.rate, now)
+  claim result.is_card_overdue == history.is_card_overdue(events, slot.bin_size, now)
 
   var so_far = events.filter(event => event.at <= now)
   spec unsorted = so_far
@@ -88,16 +94,25 @@ pub fn Forecast.new(slot: Slot, events: [Event], now: Moment, window: Window) ->
 
   // When the last card that wasn't a repeat came, unless there's been a refill since.
   var last_card: Moment? = none
+
+  // The parts picked since a bin was last known to be started. A card shows that, and so does a
+  // refill that finds both bins, since it must replace one whose card was missed.
+  var used: u64 = 0
   for done, event in so_far {
     invariant history.tally(so_far[..done], slot.bin_size).shows(stock, slot.bin_size)
     invariant history.tally(so_far[..done], slot.bin_size).is_unscanned == is_card_to_come
     invariant history.tally(so_far[..done], slot.bin_size).last_card == last_card
+    invariant history.tally(so_far[..done], slot.bin_size).used == used
 
     match event.change {
       :empty if last_card is some(at) and event.at - at < repeat_within => continue
-      :empty => last_card = event.at
+      :empty => {
+        last_card = event.at
+        used = 0
+      }
+      :refill if stock is :two_bins => used = 0
       :refill => last_card = none
-      :pick(_) => {}
+      :pick(parts) => used += parts
     }
 
     if event.change is :empty and is_card_to_come {
@@ -121,7 +136,10 @@ pub fn Forecast.new(slot: Slot, events: [Event], now: Moment, window: Window) ->
     else => (recent, false)
   }
 
-  Forecast { slot, stock, rate, is_usual_rate, empty_at: stock.empty_at(rate, now) }
+  Report {
+    forecast: Forecast { slot, stock, rate, is_usual_rate, empty_at: stock.empty_at(rate, now) },
+    is_card_overdue: stock is :two_bins and used > slot.bin_size,
+  }
 }
 
 pub fn Forecast.needs_bin(self) -> Bool { @stock is not :two_bins }
@@ -205,7 +223,7 @@ pub proof fn faster_use_never_lasts_longer(stock: Stock, slow: Rate, fast: Rate,
   }
 }
 
-// The same events give the same forecast, whatever order they were read in.
+// The same events give the same report, whatever order they were read in.
 pub proof fn order_of_reading_is_ignored(
   slot: Slot,
   events: [Event],
@@ -215,8 +233,8 @@ pub proof fn order_of_reading_is_ignored(
 ) {
   require is_permutation(events, moved)
 
-  claim if Forecast(slot, events, now, window) returns one
-      and Forecast(slot, moved, now, window) returns other {
+  claim if Report(slot, events, now, window) returns one
+      and Report(slot, moved, now, window) returns other {
     one == other
   }
 
@@ -236,8 +254,8 @@ pub proof fn second_scan_is_ignored(
   require events.has(card) and more == events + [again]
   require history.is_second_scan(events, card, again)
 
-  claim if Forecast(slot, events, now, window) returns once
-      and Forecast(slot, more, now, window) returns twice {
+  claim if Report(slot, events, now, window) returns once
+      and Report(slot, more, now, window) returns twice {
     once == twice
   }
 
@@ -260,18 +278,20 @@ pub proof fn usual_rate_only_warns_sooner(
 ) {
   require slot.usual_rate is none
 
-  claim if Forecast(slot, events, now, window) returns without
-      and Forecast(Slot { ..slot, usual_rate: usual }, events, now, window) returns with_usual {
-    with_usual.stock == without.stock
-      and with_usual.needs_bin() == without.needs_bin()
-      and if without.empty_at is some(before) {
-        with_usual.empty_at is some(after) and after <= before
+  claim if Report(slot, events, now, window) returns without
+      and Report(Slot { ..slot, usual_rate: usual }, events, now, window) returns with_usual {
+    with_usual.forecast.stock == without.forecast.stock
+      and with_usual.forecast.needs_bin() == without.forecast.needs_bin()
+      and if without.forecast.empty_at is some(before) {
+        with_usual.forecast.empty_at is some(after) and after <= before
       }
   }
 
-  if Forecast(slot, events, now, window) returns without
-      and Forecast(Slot { ..slot, usual_rate: usual }, events, now, window) returns with_usual {
-    faster_use_never_lasts_longer(without.stock, without.rate, with_usual.rate, now)
+  if Report(slot, events, now, window) returns without
+      and Report(Slot { ..slot, usual_rate: usual }, events, now, window) returns with_usual {
+    faster_use_never_lasts_longer(
+      without.forecast.stock, without.forecast.rate, with_usual.forecast.rate, now,
+    )
   }
 }
 
@@ -286,18 +306,22 @@ pub proof fn more_picks_never_last_longer(
 ) {
   require pick.change is :pick(_) and more == events + [pick]
 
-  claim if Forecast(slot, events, now, window) returns without
-      and Forecast(slot, more, now, window) returns with_pick
-      and without.empty_at is some(before) {
-    with_pick.empty_at is some(after) and after <= before
+  claim if Report(slot, events, now, window) returns without
+      and Report(slot, more, now, window) returns with_pick
+      and without.forecast.empty_at is some(before) {
+    with_pick.forecast.empty_at is some(after) and after <= before
   }
 
   history.pick_never_adds_stock(events, pick, more, now, slot.bin_size)
-  if Forecast(slot, events, now, window) returns without
-      and Forecast(slot, more, now, window) returns with_pick
-      and without.stock is :second_bin(_)
-      and with_pick.stock is :second_bin(_) {
-    faster_use_never_lasts_longer(without.stock, without.rate, with_pick.rate, now)
-    less_stock_never_lasts_longer(without.stock, with_pick.stock, with_pick.rate, now)
+  if Report(slot, events, now, window) returns without
+      and Report(slot, more, now, window) returns with_pick
+      and without.forecast.stock is :second_bin(_)
+      and with_pick.forecast.stock is :second_bin(_) {
+    faster_use_never_lasts_longer(
+      without.forecast.stock, without.forecast.rate, with_pick.forecast.rate, now,
+    )
+    less_stock_never_lasts_longer(
+      without.forecast.stock, with_pick.forecast.stock, with_pick.forecast.rate, now,
+    )
   }
 }

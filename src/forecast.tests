@@ -4,7 +4,8 @@ fn minute(n: Int) -> Moment { Moment.epoch() + 1m * n }
 
 // The forecast at minute 60, with a window of 30 minutes.
 fn forecast_of(events: [(Int, Change)], slot: Slot = bolts) -> Forecast {
-  Forecast(slot, events.map(((at, change)) => Event { at: minute(at), change }), minute(60), 30m)
+  timed = events.map(((at, change)) => Event { at: minute(at), change })
+  Report(slot, timed, minute(60), 30m).forecast
 }
 
 test "a slot with no card needs nothing, however much is picked" {
@@ -43,7 +44,7 @@ test "a microsecond between two events outweighs their kinds" {
     Event { at: minute(40) + 1us, change: :empty },
     Event { at: minute(40) + 2us, change: :pick(10) },
   ]
-  expect Forecast(bolts, events, minute(60), 30m).stock == :second_bin(90)
+  expect Report(bolts, events, minute(60), 30m).forecast.stock == :second_bin(90)
 }
 
 test "an idle slot needs its bin, but has no empty time" {

@@ -1,4 +1,4 @@
-// What a slot's events say about it. Only claims use these, and they share no code with a Forecast.
+// What a slot's events say about it. Only claims use these, and they share no code with a Report.
 
 part lemmas/history
 

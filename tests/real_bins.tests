@@ -2,7 +2,7 @@
 // on the shelf. It knows nothing of how the library counts events.
 
 import random
-import /src/forecast { Change, Event, Forecast, Slot, Stock }
+import /src/forecast { Change, Event, Report, Slot, Stock }
 
 const bolts = Slot { id: "bolts", bin_size: 3, unloading: 0s }
 
@@ -78,7 +78,8 @@ fn check_steps(steps: [(Pause, Step)]) {
   for (pause, step) in steps {
     now += pause.length
     shelf.act(now, step)
-    expect (shelf.log, Forecast(bolts, shelf.log, now, 1h).stock) == (shelf.log, shelf.stock())
+    report = Report(bolts, shelf.log, now, 1h)
+    expect (shelf.log, report.forecast.stock) == (shelf.log, shelf.stock())
   }
 }
 
