@@ -157,6 +157,25 @@ pub proof fn no_card_is_overlooked(
   sorting_keeps_the_picks(events, card.at.micros(), now)
 }
 
+// If more than a bin has been picked since some time, with no card or refill, the slot never passes
+// unnoticed. It needs a bin, or its card is overdue.
+pub proof fn no_empty_bin_goes_unseen(
+  events: [Event],
+  forecast: Forecast,
+  now: Moment,
+  window: Duration,
+  since: Moment,
+) {
+  require supports(events, forecast, now, window)
+  require every event in events { event.change is :pick(_) or not (since < event.at <= now) }
+  require picked_between(events, since.micros(), now.micros()) > forecast.slot.bin_size
+
+  claim forecast.stock is not :two_bins or is_card_overdue(events, forecast.slot.bin_size, now)
+
+  picks_are_used(in_order(events, now), forecast.slot.bin_size, since, now)
+  sorting_keeps_the_picks(events, since.micros(), now)
+}
+
 // No bin is sent to a slot that hasn't had a card, and no slot has run out at a time that's to
 // come.
 pub proof fn no_need_is_invented(

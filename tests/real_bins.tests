@@ -1,4 +1,4 @@
-// Empties and refills a slot's real bins, logs what happens, and compares each forecast with what's
+// Empties and refills a slot's real bins, logs what happens, and compares each report with what's
 // on the shelf. It knows nothing of how the library counts events.
 
 import random
@@ -16,6 +16,9 @@ data Shelf {
   // A card may be scanned again until this time. Another bin's isn't scanned until then, since no
   // log could tell the two apart.
   card_in_hand_until: Moment = Moment.epoch(),
+  has_lost_a_card: Bool = false,
+  // The parts that had been picked from the bin in use when the last card was scanned.
+  picked_before_card: u32 = 0,
   log: List<Event> = [],
 }
 
@@ -33,6 +36,7 @@ fn Shelf.record(edit self, at: Moment, change: Change) { @log.push(Event { at, c
 fn Shelf.scan(edit self, at: Moment) {
   @record(at, :empty)
   @card_in_hand_until = at + 30s
+  @picked_before_card = if @bins is [left] { bolts.bin_size - left } else { 0 }
 }
 
 fn Shelf.pick(edit self, at: Moment, parts: u32) {
@@ -60,7 +64,10 @@ fn Shelf.act(edit self, at: Moment, step: Step) {
       @scan(at)
     }
     :scan_again if at < @card_in_hand_until => @record(at, :empty)
-    :lose_card => @has_waiting_card = false
+    :lose_card if @has_waiting_card => {
+      @has_waiting_card = false
+      @has_lost_a_card = true
+    }
     else => {}
   }
 }
@@ -80,10 +87,24 @@ fn check_steps(steps: [(Pause, Step)]) {
     shelf.act(now, step)
     report = Report(bolts, shelf.log, now, 1h)
     expect (shelf.log, report.forecast.stock) == (shelf.log, shelf.stock())
+    if not shelf.has_lost_a_card {
+      expect (shelf.log, report.is_card_overdue) == (shelf.log, false)
+    }
+
+    check_missed_card(shelf, now)
   }
 }
 
-test "a forecast has the stock that's really on the shelf" {
+// If the first bin's card were now missed, the first pick from the second would bring a warning.
+// That's put off by just the picks that came before a second bin's late card.
+fn check_missed_card(shelf: Shelf, now: Moment) {
+  [left, _] = shelf.bins else return
+  pick = Event { at: now + 1s, change: :pick(left + shelf.picked_before_card + 1) }
+  report = Report(bolts, shelf.log + [pick], pick.at, 1h)
+  expect (shelf.log, report.is_card_overdue) == (shelf.log, true)
+}
+
+test "a report has the stock that's really on the shelf, and warns of just the missed cards" {
   var rng = random.new(0)
   for _ in 0..2000 {
     check_steps(

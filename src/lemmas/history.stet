@@ -16,6 +16,17 @@ proof fn card_is_counted(history: [Event], bin_size: Int, card: Event, now: Mome
   if earlier.has(card) { card_is_counted(earlier, bin_size, card, now) }
 }
 
+proof fn picks_are_used(history: [Event], bin_size: Int, since: Moment, now: Moment) {
+  require history.sorted((a, b) => comes_before(a, b))
+  require every event in history { event.change is :pick(_) or event.at <= since }
+
+  claim tally(history, bin_size).used >= picked_between(history, since.micros(), now.micros())
+
+  if history.size > 0 {
+    picks_are_used(history[..history.size - 1], bin_size, since, now)
+  }
+}
+
 proof fn sorting_keeps_the_picks(events: [Event], after: Int, now: Moment) {
   claim picked_between(in_order(events, now), after, now.micros())
     == picked_between(events, after, now.micros())
