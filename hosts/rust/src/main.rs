@@ -20,8 +20,14 @@ fn main() -> Result<(), BoxError> {
     let now = UNIX_EPOCH + Duration::from_secs(1_799_308_800);
     let window = Micros::from_secs(30 * 60);
 
-    let bin_sizes =
-        [("bolts", 200), ("washers", 500), ("clips", 50), ("seals", 40), ("hinges", 20)];
+    let bin_sizes = [
+        ("bolts", 200),
+        ("washers", 500),
+        ("clips", 50),
+        ("seals", 40),
+        ("hinges", 20),
+        ("pins", 100),
+    ];
     let slots = bin_sizes.map(|(id, bin_size)| Slot {
         id: id.into(),
         bin_size,
@@ -74,6 +80,9 @@ fn print(plan: &Plan) -> Result<(), BoxError> {
             }
             Shortfall::NoRoute => println!("Can't save {}: no route passes it", lost.slot),
         }
+    }
+    for slot in &plan.overdue_cards {
+        println!("Check {slot}: its card is overdue");
     }
     for slot in &plan.unknown_slots {
         println!("Not in the slot list: {slot}");
