@@ -1,6 +1,7 @@
 // Worked examples, from the lines of the logs to the plan. It's 08:00, and the window is 30
 // minutes. Slot A has bins of 100, and Ann could unload one there at 08:01:30.
 
+import file_details
 import system { FakeDisk }
 import time
 import /refill { Plan, plan_refills, plan_refills_with_late_bins }
@@ -177,4 +178,26 @@ test "a second bin's card is overdue too, until it's scanned" {
   expect outcome() == overdue
   write_log("c.csv", [card("07:21:00")])
   expect outcome() == both_bins
+}
+
+const ten_left = saved(10, "08:03:20", 1m + 50s)
+
+test "a log that's rotated to a name with a number or a date is read" {
+  write_log(each("line.csv.1", "line.csv-20270107", "LINE.CSV.2027-01-07_08"), [card("07:40:00")])
+  write_log("line.csv", [pick("07:50:00", 90)])
+  expect outcome() == ten_left
+}
+
+test "one that's compressed, a backup or hidden isn't" {
+  name = each("line.csv.1.gz", "line.csv.bak", "line.csv.", ".line.csv.1")
+  write_log(name, [card("07:40:00")])
+  write_log("line.csv", [pick("07:50:00", 90)])
+  expect outcome() == both_bins
+}
+
+test "a rotated log may be the only one, and is read once if a link leads to it" {
+  write_log("line.csv.1", [card("07:40:00"), pick("07:50:00", 90)])
+  expect outcome() == ten_left
+  file_details.make_symlink("line.csv.1", "logs/current.csv")
+  expect outcome() == ten_left
 }
