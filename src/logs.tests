@@ -207,8 +207,31 @@ test "a link that leads nowhere is refused, and not skipped" {
 
 fn card_for(slot: Str) -> Text { header + "1970-01-01T00:00:01Z,{slot},,empty\n" }
 
+// A log isn't hidden, and has .csv at its end, or followed by a stamp with a digit in it.
+fn should_be_read(name: Str) -> Bool {
+  if name.starts_with(".") { return false }
+  for at in 0..name.size {
+    stamp = name.bytes[at..].lower_ascii().strip_prefix(".csv") else continue
+    marks = stamp.filter(c => not c.is_digit())
+    if stamp.is_empty() or (marks.size < stamp.size and marks.all(c => ".-_".has(c))) {
+      return true
+    }
+  }
+
+  false
+}
+
+test "whatever follows .csv in its name, a file is read just if that's nothing or a stamp" {
+  start = each("line", "", "a.csv.old", "a.csv.1") + each(".csv", ".CsV", "_csv")
+  pieces: List<Text> = ["", "0", "9", ".", "-", "_", " ", "x", "٣"]
+  endings = pieces.flat_map(a => pieces.flat_map(b => pieces.map(c => a + b + c)))
+  names = Set.of(endings.map(ending => start + ending) + ["other.csv"]).keys().sorted()
+  for name in names { Fs.write_file("logs/{name}", card_for("({name})")) }
+  expect read_folder("logs").events.keys() == names.filter(should_be_read).map(name => "({name})")
+}
+
 // The ways that a logger moves its logs while keeping each line in just one.
-type Rotation = to_new_name | along_by_one | by_link | by_replacing
+type Rotation = to_new_name | along_by_one | by_number | by_link | by_replacing
 
 fn Rotation.run(self) {
   match self {
@@ -219,6 +242,11 @@ fn Rotation.run(self) {
     :along_by_one => {
       io.rename("logs/b.csv", "logs/a.csv")
       io.rename("logs/c.csv", "logs/b.csv")
+      Fs.write_file("logs/c.csv", header)
+    }
+    :by_number => {
+      io.rename("logs/b.csv", "logs/c.csv.2")
+      io.rename("logs/c.csv", "logs/c.csv.1")
       Fs.write_file("logs/c.csv", header)
     }
     :by_link => {
