@@ -25,7 +25,7 @@ pub data Plan {
   unfinished_logs: List<Text>,
 }
 
-// Reads the .csv files in a folder, and plans the runners' next loops as of `now`. Each slot's rate
+// Reads the logs in a folder, and plans the runners' next loops as of `now`. Each slot's rate
 // of use is taken from its picks in the `window` that ends then.
 export fn plan_refills(
   log_folder: Str,

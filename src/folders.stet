@@ -5,6 +5,10 @@ import io
 // A rotation is over in a moment, so a folder that changes during this many reads won't settle.
 const max_tries = 5
 
+// Rotating a log often adds a number or a date after its .csv, as in line.csv.1 or
+// line.csv-20270107.
+const stamp_chars = ascii_set("0123456789.-_")
+
 // A log's name, and the device and inode of the file that it leads to, unless that's missing.
 data Entry { name: Text, is_link: Bool, file: (Int, Int)? }
 
@@ -51,5 +55,9 @@ fn list_logs(folder: Path) -> List<Entry> {
 
 // A hidden file is usually an editor's or a copying tool's draft of a log that's also there.
 fn is_log(name: Str) -> Bool {
-  name.lower_ascii().ends_with(".csv") and not name.starts_with(".")
+  stem = name.trim_end_chars(stamp_chars)
+  stamp = name.bytes[stem.size..]
+  stem.lower_ascii().ends_with(".csv")
+    and (stamp.is_empty() or stamp.any(c => c.is_digit()))
+    and not name.starts_with(".")
 }

@@ -10,7 +10,7 @@ import ./forecast { Change, Event }
 pub type LogProblem =
   // The folder, or a log in it, couldn't be opened or read.
   | unreadable(path: Text, reason: Text)
-  // The folder has no .csv file, so it's probably the wrong one.
+  // The folder has no logs, so it's probably the wrong one.
   | no_logs
   // A line of a log isn't an event.
   | bad_line(file: Text, line: Int, reason: Text)
