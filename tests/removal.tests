@@ -1,8 +1,9 @@
 // Removes a slot's old events when README.md allows it, and checks that no forecast changes. Slot A
 // has bins of 100, and the window is 30 minutes.
 
+import random
 import time
-import /src/forecast { Event, Forecast, Rate, Report, Slot }
+import /src/forecast { Change, Event, Forecast, Rate, Report, Slot }
 
 const window = 30m
 
@@ -57,3 +58,42 @@ test "a log stays while it has events in the window" {
   without = forecast_of(newer, at("08:15"))
   expect (without.stock, without.empty_at) == (:second_bin(20), at("08:21") + 40s)
 }
+
+// Some events tie, some cards are repeats, and some events are just a window apart.
+fn random_events(edit rng: random.Rng) -> List<Event> {
+  changes: List<Change> = [:empty, :empty, :refill, :refill, :pick(50), :pick(100)]
+  var time = at("07:00"), events = List<Event>()
+  for _ in 0..12 {
+    time += [0s, 10s, 20s, 30s, 10m, window][rng.below(6)]
+    events.push(Event { at: time, change: changes[rng.below(changes.size)] })
+  }
+
+  events
+}
+
+// Tries removing the first events, or all of those but one, at the time of each event and a window
+// later. Returns how many of those removals were allowed.
+fn check_removals(seed: Int) -> Int {
+  var rng = random.new(seed), allowed = 0
+  events = random_events(edit rng)
+  times = events.flat_map(event => [event.at, event.at + window]).sorted()
+  for count in 1..=events.size {
+    var removed = copy events[..count], kept = copy events[count..]
+    if count > 1 and rng.below(4) == 0 { kept.push(removed.remove(rng.below(count))) }
+
+    first = times.find_where(now => may_remove(removed, kept, now)) else continue
+    for now in times[first..] { expect try_removing(removed, kept, now) }
+    allowed += 1
+  }
+
+  allowed
+}
+
+test "a removal that's allowed never changes a forecast, then or later" {
+  var allowed = 0
+  for seed in 0..1000 { allowed += check_removals(seed) }
+  expect allowed > 3000
+}
+
+// `stet test --for` keeps this one looking at new events.
+test "nor does it with any other seed" (seed: Int) { _ = check_removals(seed) }
