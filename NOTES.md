@@ -18,6 +18,7 @@
 12. A slot with no usual rate has the rate of its picks in the window, even if that's none.
 13. A usual rate never changes what a slot is thought to hold, or whether it needs a bin.
 14. A slot's card is listed as overdue exactly when it's thought to have both bins, and has had more than its bin size picked since the latest of the start of the logs, its last card that wasn't a repeat, and its last refill that found it with both bins. That changes no forecast, loop or unsaveable slot.
+15. Removing logs as README.md allows never changes a forecast, then or later, with the same window.
 
 ## Other rules
 - Events after `now` are ignored. The window leaves out its first instant and includes `now`.

@@ -21,10 +21,11 @@ fn forecast_of(events: [Event], now: Moment) -> Forecast {
 
 // README.md's rule for when a slot's events may be removed.
 fn may_remove(removed: [Event], kept: [Event], now: Moment) -> Bool {
-  removed.all(event => {
-    event.change != :empty
-      or (removed + kept).any(later => later.change == :refill and event.at <= later.at <= now)
-  })
+  last = removed.map(event => event.at).max() else return true
+  times_since = kept.map(event => event.at).filter(time => time <= now) + [last]
+  last <= now - window
+    and kept.all(event => last < event.at)
+    and times_since.any(time => forecast_of(removed + kept, time).stock == :two_bins)
 }
 
 // Returns whether the events may be removed. If so, the forecast has to be the same without them.
