@@ -24,6 +24,7 @@
 - Events after `now` are ignored. The window leaves out its first instant and includes `now`.
 - Times are read to the microsecond, so events that differ by less may count as at the same time.
 - A copy of a log doubles its picks and refills. Its cards are repeats.
+- Removing a log that parts a card from its repeat makes the repeat count, which can bring on the warning of an overdue card sooner.
 - A slot starts with both bins until its first card, so picks alone never empty a first bin. Another card before a refill means that the second bin is empty too, unless it's a repeat. A refill with no card outstanding changes nothing, and a slot that ran out needs two.
 - When the picks empty a second bin, the next card that isn't a repeat is taken to be that bin's, even after a refill, unless the slot has had both bins again. Only one card is waited for at a time.
 - A slot that has run out is always unsaveable, and its shortfall counts from when it ran out.

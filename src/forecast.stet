@@ -267,6 +267,39 @@ pub proof fn second_scan_is_ignored(
   }
 }
 
+// Removing a slot's oldest events doesn't change its forecast, once they're too old for the window
+// and it has had both bins since. The events that are kept include any that are logged afterward.
+pub proof fn old_events_can_be_removed(
+  slot: Slot,
+  events: [Event],
+  removed: [Event],
+  kept: [Event],
+  had_both_at: Moment,
+  now: Moment,
+  window: Window,
+) {
+  require is_permutation(events, removed + kept) and had_both_at <= now
+  require every gone in removed {
+    now - gone.at >= window and gone.at <= had_both_at and kept.all(event => gone.at < event.at)
+  }
+
+  claim if Report(slot, events, had_both_at, window) returns earlier
+      and earlier.forecast.stock is :two_bins
+      and Report(slot, events, now, window) returns with_all
+      and Report(slot, kept, now, window) returns without {
+    with_all.forecast == without.forecast
+  }
+
+  history.both_bins_clear_the_past(events, removed, kept, had_both_at, now, slot.bin_size)
+  history.old_picks_are_left_out(
+    events,
+    removed,
+    kept,
+    now.micros() - window.micros(),
+    now.micros(),
+  )
+}
+
 // A usual rate never changes what a slot holds or whether it needs a bin, and never hides a
 // shortage that its picks show.
 pub proof fn usual_rate_only_warns_sooner(

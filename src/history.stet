@@ -1,6 +1,6 @@
 // What a slot's events say about it. Only claims use these, and they share no code with a Report.
 
-part lemmas/history
+part lemmas/history, lemmas/removal
 
 import ./forecast { Event, Forecast, Stock }
 

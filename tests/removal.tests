@@ -15,9 +15,11 @@ fn card(clock: Str) -> Event { Event { at: at(clock), change: :empty } }
 fn refill(clock: Str) -> Event { Event { at: at(clock), change: :refill } }
 fn pick(clock: Str, parts: u32) -> Event { Event { at: at(clock), change: :pick(parts) } }
 
-fn forecast_of(events: [Event], now: Moment) -> Forecast {
-  Report(Slot { id: "A", bin_size: 100, unloading: 30s }, events, now, window).forecast
+fn report_of(events: [Event], now: Moment) -> Report {
+  Report(Slot { id: "A", bin_size: 100, unloading: 30s }, events, now, window)
 }
+
+fn forecast_of(events: [Event], now: Moment) -> Forecast { report_of(events, now).forecast }
 
 // README.md's rule for when a slot's events may be removed.
 fn may_remove(removed: [Event], kept: [Event], now: Moment) -> Bool {
@@ -58,6 +60,30 @@ test "a log stays while it has events in the window" {
   expect try_removing(older, newer, at("08:15"))
   without = forecast_of(newer, at("08:15"))
   expect (without.stock, without.empty_at) == (:second_bin(20), at("08:21") + 40s)
+}
+
+// Whether the card is overdue at 08:00 with the older events, and once they've been removed.
+fn warnings(older: [Event], newer: [Event]) -> (Bool, Bool) {
+  now = at("08:00")
+  expect try_removing(older, newer, now)
+  (report_of(older + newer, now).is_card_overdue, report_of(newer, now).is_card_overdue)
+}
+
+test "a removal can put off the warning of an overdue card" {
+  expect warnings([pick("07:00", 80)], [pick("07:50", 21)]) == (true, false)
+}
+
+test "one that parts a card from its repeat can bring a warning on" {
+  start = at("07:00")
+  newer: List<Event> = [
+    Event { at: start + 20s, change: :empty },
+    Event { at: start + 30s, change: :pick(100) },
+    Event { at: start + 40s, change: :empty },
+    refill("07:10"),
+    refill("07:11"),
+    pick("07:50", 50),
+  ]
+  expect warnings([card("07:00")], newer) == (false, true)
 }
 
 // Some events tie, some cards are repeats, and some events are just a window apart.
