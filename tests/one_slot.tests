@@ -2,12 +2,14 @@
 // minutes. Slot A has bins of 100, and Ann could unload one there at 08:01:30.
 
 import file_details
+import io
 import system { FakeDisk }
 import time
 import /refill { Plan, plan_refills, plan_refills_with_late_bins }
 import /src/forecast { Slot, Stock }
 import /src/planner { Shortfall }
 import /src/routes { FakeFloor, Travel, route }
+import ./interruptions { interrupt_everywhere }
 
 with Travel = FakeFloor {}, Fs, Disk, FileInfo, FileControl = FakeDisk.new()
 
@@ -200,4 +202,24 @@ test "a rotated log may be the only one, and is read once if a link leads to it"
   expect outcome() == ten_left
   file_details.make_symlink("line.csv.1", "logs/current.csv")
   expect outcome() == ten_left
+}
+
+test "a log that's copied and emptied during a call is read once" {
+  (archive, filler) = each(("archive.csv", "filler.csv"), ("previous.csv", "m-filler.csv"))
+  are_made_anew = each(false, true)
+  lines: List<Text> = [card("07:40:00"), pick("07:50:00", 90)]
+  interrupt_everywhere(
+    () => {
+      write_log(archive, [])
+      write_log(filler, [pick("05:00:00", 1)])
+      write_log("line.csv", lines)
+    },
+    () => { expect outcome() == ten_left },
+    () => {
+      if are_made_anew { io.remove("logs/{archive}") }
+      write_log(archive, lines)
+      if are_made_anew { io.remove("logs/line.csv") }
+      write_log("line.csv", [])
+    },
+  )
 }
