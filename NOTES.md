@@ -50,5 +50,5 @@
 - Only a pick's quantity is used, so a refill is always one bin, but any line's has to be blank or a count.
 - A last line with no line ending counts if it reads as an event, and more writing couldn't change which. So one that ends in the slot, a pick's quantity or an offset such as +05 is left out as unfinished until its line ending comes.
 - Hidden files and subfolders aren't read, and `.csv` may be in any case. A folder with no logs, or a link that leads nowhere or out of the folder, fails the call.
-- If a log is added, renamed or replaced while the folder is being read, it's all read again. The call fails if that happens five times running, or if a log is gone when its turn comes. Lines that are added don't count as a change.
+- If a log is added, renamed, cut short or made anew while the folder is being read, it's all read again. The call fails if that happens five times running, or if a log is gone when its turn comes. Lines that are added don't count as a change, and a call may have some or all of them.
 - A symbolic link is passed over if another log's name leads to the same file. A hard link counts as a copy.

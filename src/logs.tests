@@ -1,5 +1,5 @@
 import file_details
-import system { FakeDisk }
+import system { FakeDisk, FsError }
 import tasks
 
 with Fs, Disk, FileInfo, FileControl = FakeDisk.new()
@@ -298,6 +298,35 @@ test "a folder that changes during each of five reads is refused" {
   } else {
     expect read_folder("logs").events.keys() == ["a.csv", "b.csv"]
   }
+}
+
+test "so is one with a log that's cut short or rewritten during each of five" {
+  Fs.write_file("logs/a.csv", card_for("A"))
+  earlier = each(card_for("B"), card_for("A") + "1970-01-01T00:00:02Z,A,,refill\n")
+  changes = each(4, 5)
+  for _ in 0..changes { Fs.read.answer_next(:ok(copy earlier.bytes)) }
+
+  if changes == 5 {
+    expect read_folder("logs") fails :unreadable("logs", reason) and reason == "{FsError.changed}"
+  } else {
+    expect read_folder("logs").events == Map.of_pairs([("A", [event(1, :empty)])])
+  }
+}
+
+test "a change anywhere in a long log is noticed" {
+  line = "1970-01-01T00:00:01Z,A,,empty\n"
+  Fs.write_file("logs/a.csv", header + line.repeat(20_000))
+  at = each(0, 10_000, 19_999)
+  earlier = header + line.repeat(at) + line.replace("A", "B") + line.repeat(19_999 - at)
+  Fs.read.answer_next(:ok(copy earlier.bytes))
+  expect read_folder("logs").events.keys() == ["A"]
+}
+
+test "a log that's renamed after its turn has the folder read again, and doesn't fail the call" {
+  Fs.write_file("logs/a.csv.1", card_for("A"))
+  Fs.list.answer_next(:ok(["a.csv"]))
+  Fs.read.answer_next(:ok(copy card_for("A").bytes))
+  expect read_folder("logs").events == Map.of_pairs([("A", [event(1, :empty)])])
 }
 
 test "a log that can't be read is refused, and not skipped" {
