@@ -223,3 +223,8 @@ test "a log that's copied and emptied during a call is read once" {
     },
   )
 }
+
+test "a pick that spans two bins leaves the stock that's really on the shelf" {
+  write_log("line.csv", [pick("07:35:00", 90), pick("07:45:00", 90), card("07:45:00")])
+  expect outcome() == saved(20, "08:03:20", 1m + 50s)
+}
