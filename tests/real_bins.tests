@@ -22,7 +22,15 @@ data Shelf {
   log: List<Event> = [],
 }
 
-type Step = pick_one | pick_the_rest | refill | scan_card | scan_again | lose_card
+type Step =
+  | pick_one
+  | pick_the_rest
+  | pick_across
+  | pick_across_in_two
+  | refill
+  | scan_card
+  | scan_again
+  | lose_card
 
 // How long it is from one step to the next.
 table Pause | length: Duration {
@@ -49,11 +57,23 @@ fn Shelf.pick(edit self, at: Moment, parts: u32) {
   if @bins.is_empty() { @has_waiting_card = true } else { @scan(at) }
 }
 
+// Takes the rest of the first bin and some of the second, and logs it as one pick.
+fn Shelf.pick_across(edit self, at: Moment, from_second: u32) {
+  @record(at, :pick(@bins.remove(0) + from_second))
+  @bins[0] -= from_second
+  @scan(at)
+}
+
 // A step that can't be taken now does nothing.
 fn Shelf.act(edit self, at: Moment, step: Step) {
   match step {
     :pick_one if not @bins.is_empty() => @pick(at, 1)
     :pick_the_rest if not @bins.is_empty() => @pick(at, @bins[0])
+    :pick_across if @bins is [left, _] => @pick_across(at, 1 + left % 2)
+    :pick_across_in_two if @bins is [left, _] => {
+      @pick(at - 1ms, left)
+      @pick(at, 1 + left % 2)
+    }
     :refill if @bins.is_empty() or (@bins.size == 1 and not @has_waiting_card) => {
       @bins.push(bolts.bin_size)
       @card_in_hand_until = at
