@@ -224,7 +224,18 @@ test "a log that's copied and emptied during a call is read once" {
   )
 }
 
-test "a pick that spans two bins leaves the stock that's really on the shelf" {
-  write_log("line.csv", [pick("07:35:00", 90), pick("07:45:00", 90), card("07:45:00")])
+test "a pick that spans two bins all counts against the first, unless its rest follows the card" {
+  write_log("a.csv", [pick("07:35:00", 90), card("07:45:00")])
+  write_log("b.csv", [pick("07:45:00", 90)])
+  expect outcome() == saved(100, "08:16:40", 15m + 10s)
+  write_log("b.csv", [pick("07:45:00", 10), pick("07:45:01", 80)])
   expect outcome() == saved(20, "08:03:20", 1m + 50s)
+}
+
+test "so the slot can run out unseen, and one refill then seems to give it both bins" {
+  write_log("a.csv", [pick("07:35:00", 90), pick("07:45:00", 90), card("07:45:00")])
+  write_log("b.csv", [pick("07:50:00", 20)])
+  expect outcome().stock == :second_bin(80)
+  write_log("c.csv", [refill("07:55:00")])
+  expect outcome() == both_bins
 }

@@ -19,6 +19,8 @@ data Shelf {
   has_lost_a_card: Bool = false,
   // The parts that had been picked from the bin in use when the last card was scanned.
   picked_before_card: u32 = 0,
+  // The parts that the first bin's last pick took from the second, until the next refill.
+  taken_across: u32 = 0,
   log: List<Event> = [],
 }
 
@@ -61,12 +63,16 @@ fn Shelf.pick(edit self, at: Moment, parts: u32) {
 fn Shelf.pick_across(edit self, at: Moment, from_second: u32) {
   @record(at, :pick(@bins.remove(0) + from_second))
   @bins[0] -= from_second
+  @taken_across = from_second
   @scan(at)
 }
 
 // A step that can't be taken now does nothing.
 fn Shelf.act(edit self, at: Moment, step: Step) {
   match step {
+    // README.md promises nothing once such a bin is used up. one_slot.tests shows what happens.
+    :pick_one if @taken_across > 0 and @bins[0] == 1 => {}
+    :pick_the_rest if @taken_across > 0 => {}
     :pick_one if not @bins.is_empty() => @pick(at, 1)
     :pick_the_rest if not @bins.is_empty() => @pick(at, @bins[0])
     :pick_across if @bins is [left, _] => @pick_across(at, 1 + left % 2)
@@ -77,6 +83,7 @@ fn Shelf.act(edit self, at: Moment, step: Step) {
     :refill if @bins.is_empty() or (@bins.size == 1 and not @has_waiting_card) => {
       @bins.push(bolts.bin_size)
       @card_in_hand_until = at
+      @taken_across = 0
       @record(at, :refill)
     }
     :scan_card if @has_waiting_card and at >= @card_in_hand_until => {
@@ -92,10 +99,11 @@ fn Shelf.act(edit self, at: Moment, step: Step) {
   }
 }
 
+// What's on the shelf, and the parts that a pick across both bins leaves in the count.
 fn Shelf.stock(self) -> Stock {
   match @bins {
     [] => :ran_out(@last_emptied)
-    [left] => :second_bin(left)
+    [left] => :second_bin(left + @taken_across)
     else => :two_bins
   }
 }
@@ -116,7 +124,8 @@ fn check_steps(steps: [(Pause, Step)]) {
 }
 
 // If the first bin's card were now missed, the first pick from the second would bring a warning.
-// That's put off by just the picks that came before a second bin's late card.
+// That's put off by just the picks that came before the last card, from the bin that was then in
+// use.
 fn check_missed_card(shelf: Shelf, now: Moment) {
   [left, _] = shelf.bins else return
   pick = Event { at: now + 1s, change: :pick(left + shelf.picked_before_card + 1) }
