@@ -1,8 +1,5 @@
 # Notes
 
-## Open questions
-- **Should a slot keep its usual rate while its picks are slower than that?** The ticket asks for the usual rate when there are no picks in the window. Dropping it at the first pick would break rule 8: a slot with 40 left at 4 a minute lasts 10 minutes, and after a pick of one part it would last 19.5 hours. So a slot on its second bin keeps its usual rate until its picks are as fast. The cost is that a slot that's really running slowly is planned as more urgent than it is, and may be called unsaveable. To go by any picks at all, rule 8 would have to leave out slots with a usual rate.
-
 ## Rules that always hold
 1. A slot that a loop stops at has its bin before its second bin's projected empty time, counting the walk along the route and all the unloading up to and at its stop, late bins' too.
 2. No loop carries more bins than its cart holds, stops and late bins together.
