@@ -14,12 +14,6 @@ pub proof fn old_picks_are_left_out(
   require every gone in removed { gone.at.micros() <= after }
 
   claim picked_between(events, after, until) == picked_between(kept, after, until)
-
-  permutation_sum(events, removed + kept, event => if after < event.at.micros() <= until {
-    picked(event)
-  } else {
-    0
-  })
 }
 
 // The two show the same stock, and will after any events.
