@@ -1,5 +1,8 @@
 # Notes
 
+## Open questions
+None.
+
 ## Rules that always hold
 1. A slot that a loop stops at has its bin before its second bin's projected empty time, counting the walk along the route and all the unloading up to and at its stop, late bins' too.
 2. No loop carries more bins than its cart holds, stops and late bins together.
