@@ -51,13 +51,14 @@ export fn plan_refills(
   }
 
   claim if succeeds {
-    any read_folder returned read {
-      result.overdue_cards
-        == slots
-          .filter(
-            slot => history.is_card_overdue(read.events.get(slot.id) else [], slot.bin_size, now)
-          )
-          .map(slot => slot.id)
+    any read_folder(folder) returned read {
+      folder == system.any_path(log_folder)
+        and result.overdue_cards
+          == slots
+            .filter(
+              slot => history.is_card_overdue(read.events.get(slot.id) else [], slot.bin_size, now)
+            )
+            .map(slot => slot.id)
     }
   }
 
@@ -140,13 +141,14 @@ export fn plan_refills_with_late_bins(
   }
 
   claim if succeeds {
-    any read_folder returned read {
-      result.overdue_cards
-        == slots
-          .filter(
-            slot => history.is_card_overdue(read.events.get(slot.id) else [], slot.bin_size, now)
-          )
-          .map(slot => slot.id)
+    any read_folder(folder) returned read {
+      folder == system.any_path(log_folder)
+        and result.overdue_cards
+          == slots
+            .filter(
+              slot => history.is_card_overdue(read.events.get(slot.id) else [], slot.bin_size, now)
+            )
+            .map(slot => slot.id)
     }
   }
 
