@@ -7,8 +7,9 @@ import system { FakeDisk }
 import time
 import /refill { Plan, plan_refills, plan_refills_with_late_bins }
 import /src/forecast { Slot, Stock }
+import /src/logs { LogProblem }
 import /src/planner { Shortfall }
-import /src/routes { FakeFloor, Travel, route }
+import /src/routes { FakeFloor, LayoutProblem, Travel, route }
 import ./interruptions { interrupt_everywhere }
 
 with Travel = FakeFloor {}, Fs, Disk, FileInfo, FileControl = FakeDisk.new()
@@ -35,12 +36,20 @@ data Outcome {
   unfinished_logs: List<Text> = [],
 }
 
+fn plan_for_a(with_late_bins: Bool, passed: [Text] = ["A"]) -> Plan {
+  slots = [Slot { id: "A", bin_size: 100, unloading: 30s }]
+  (laps, now) = ([route("Ann", 1, passed)], at("08:00:00"))
+  if with_late_bins {
+    plan_refills_with_late_bins("logs", slots, laps, now, 30m)
+  } else {
+    plan_refills("logs", slots, laps, now, 30m)
+  }
+}
+
 // It has to be the same with late bins and without.
 fn outcome() -> Outcome {
-  slots = [Slot { id: "A", bin_size: 100, unloading: 30s }]
-  (laps, now) = ([route("Ann", 1, ["A"])], at("08:00:00"))
-  without = outcome_of(plan_refills("logs", slots, laps, now, 30m))
-  expect outcome_of(plan_refills_with_late_bins("logs", slots, laps, now, 30m)) == without
+  without = outcome_of(plan_for_a(with_late_bins: false))
+  expect outcome_of(plan_for_a(with_late_bins: true)) == without
   without
 }
 
@@ -238,4 +247,66 @@ test "so the slot can run out unseen, and one refill then seems to give it both 
   expect outcome().stock == :second_bin(80)
   write_log("c.csv", [refill("07:55:00")])
   expect outcome() == both_bins
+}
+
+// The card is on line 3, and its note comes last.
+fn write_card_with_note(note: Str) {
+  Fs.write_file(
+    "logs/line.csv",
+    """
+      time,slot,quantity,event,note
+      2027-01-07T07:50:00Z,A,90,pick,
+      2027-01-07T07:40:00Z,A,,empty,{note}
+      """,
+  )
+}
+
+test "a line inside a quoted note is no event, and a note that isn't closed fails the call" {
+  unclosed = "\"torn\n2027-01-07T07:45:00Z,A,,refill,"
+  ending = each("", "\n")
+  write_card_with_note("{unclosed}\nrescanned\"{ending}")
+  expect outcome() == ten_left
+
+  write_card_with_note("{unclosed}{ending}")
+  expect plan_for_a(each(false, true)) fails LogProblem.bad_line("line.csv", 3, reason)
+    and reason == "a quote isn't closed"
+}
+
+test "a note with a quote in it has to be quoted" {
+  write_card_with_note(`"6"" bolt"` + each("", "\n"))
+  expect outcome() == ten_left
+
+  write_card_with_note(`6" bolt` + "\n")
+  expect plan_for_a(each(false, true)) fails LogProblem.bad_line("line.csv", 3, _)
+}
+
+test "two columns with the same name fail the call, even if they're ignored" {
+  Fs.write_file("logs/line.csv", "time,slot,quantity,event,note,note\n")
+  expect plan_for_a(each(false, true)) fails LogProblem.bad_line("line.csv", 1, reason)
+    and reason == "two columns have the same name"
+}
+
+test "a hard link to a log is a copy of it, and a symbolic link isn't" {
+  write_log("line.csv", [card("07:40:00"), pick("07:50:00", 30)])
+  file_details.make_hard_link("logs/line.csv", "logs/line.csv.1")
+  expect outcome() == saved(40, "08:20:00", 18m + 30s)
+
+  io.remove("logs/line.csv.1")
+  file_details.make_symlink("line.csv", "logs/line.csv.1")
+  expect outcome() == saved(70, "09:10:00", 1h + 8m + 30s)
+}
+
+test "events in the same microsecond count as at the same time" {
+  early_card: Text = "2027-01-07T07:40:00.0000001Z,A,,empty\n"
+  write_log("line.csv", [early_card, "2027-01-07T07:40:00.0000004Z,A,90,pick\n"])
+  expect outcome() == saved(100, "08:33:20", 31m + 50s)
+  write_log("line.csv", [early_card, "2027-01-07T07:40:00.0000011Z,A,90,pick\n"])
+  expect outcome() == ten_left
+}
+
+test "a bad route is reported ahead of a folder with no logs" {
+  io.make_folders("logs")
+  with_late_bins = each(false, true)
+  expect plan_for_a(with_late_bins, ["A", "Z"]) fails LayoutProblem.unknown_slot("Ann", "Z")
+  expect plan_for_a(with_late_bins, ["A"]) fails LogProblem.no_logs
 }

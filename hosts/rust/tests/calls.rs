@@ -6,7 +6,7 @@ use common::{now, route, slot, EvenFloor, LogFolder, Outcome};
 use std::time::Duration;
 use stet_refill::stet::{BoxError, Error, ErrorKind, Micros};
 use stet_refill::{
-    LayoutProblem, LogProblem, Place, PlanRefillsFailure, Route, Slot, Stock, Travel,
+    LayoutProblem, LogProblem, Place, PlanRefillsFailure, Rate, Route, Slot, Stock, Travel,
 };
 
 const MINUTE_APART: EvenFloor = EvenFloor(Micros::from_secs(60));
@@ -58,6 +58,27 @@ fn the_window_sets_the_rate() {
         let forecast = &plan.forecasts[0];
         assert_eq!((forecast.rate.parts, forecast.rate.per), (parts, window));
         assert_eq!(forecast.empty_at, seconds_left.map(|left| now() + Duration::from_secs(left)));
+    }
+}
+
+#[test]
+fn a_plan_with_no_loops_still_has_its_warnings() {
+    let folder = LogFolder::new("warnings");
+    let picks = [("A", 101), ("C", 101), ("D", 101), ("B", 100)]
+        .map(|(id, parts)| format!("2027-01-07T07:00:00Z,{id},{parts},pick\n"));
+    folder.write("line.csv.1", &(picks.concat() + "2027-01-07T07:05:00Z,B,1,pi"));
+    let usual_rate = Some(Rate { parts: 4, per: Micros::from_secs(60) });
+    let slots = [Slot { usual_rate, ..slot("C") }, slot("A"), slot("B")];
+    let routes = [route("Ann", 1, &[slot("A")])];
+
+    for plan in [
+        folder.plan(&slots, &routes, &MINUTE_APART).unwrap(),
+        folder.plan_with_late_bins(&slots, &routes, &MINUTE_APART),
+    ] {
+        assert_eq!(plan.overdue_cards, ["C", "A"]);
+        assert_eq!(plan.unknown_slots, ["D"]);
+        assert_eq!(plan.unfinished_logs, ["line.csv.1"]);
+        assert!(plan.timetables[0].loops.is_empty() && plan.unsaveable.is_empty());
     }
 }
 
