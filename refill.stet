@@ -2,9 +2,9 @@
 
 import system
 import ./src/forecast { Forecast, Report, Slot, Window }
-import ./src/history
 import ./src/logs { LogProblem, Logs, read_folder }
 import ./src/planner { Unsaveable, assign, assign_with_late_bins }
+import ./src/promises
 import ./src/routes { LayoutProblem, Route, time_routes }
 import ./src/rules
 import ./src/timetable { Timetable }
@@ -35,79 +35,7 @@ export fn plan_refills(
   window: Window,
 ) waits -> Plan fails LayoutProblem | LogProblem {
   claim if succeeds {
-    result.forecasts.size == slots.size and every index, forecast in result.forecasts {
-      forecast.slot == slots[index]
-        and forecast.empty_at == forecast.stock.empty_at(forecast.rate, now)
-    }
-  }
-
-  // Each stock and rate comes from that slot's events in the caller's folder, over their window.
-  claim if succeeds {
-    any read_folder(folder) returned read {
-      folder == system.any_path(log_folder) and every forecast in result.forecasts {
-        history.supports(read.events.get(forecast.slot.id) else [], forecast, now, window)
-      }
-    }
-  }
-
-  claim if succeeds {
-    any read_folder(folder) returned read {
-      folder == system.any_path(log_folder)
-        and result.overdue_cards
-          == slots
-            .filter(
-              slot => history.is_card_overdue(read.events.get(slot.id) else [], slot.bin_size, now)
-            )
-            .map(slot => slot.id)
-    }
-  }
-
-  claim if succeeds {
-    any read_folder returned read {
-      result.unfinished_logs == read.unfinished and every id: Text {
-        result.unknown_slots.has(id) == (read.events.has(id) and slots.all(slot => slot.id != id))
-      }
-    }
-  }
-
-  claim if succeeds {
-    every index in 1..result.unknown_slots.size {
-      result.unknown_slots[index - 1] < result.unknown_slots[index]
-    }
-  }
-
-  claim if succeeds {
-    rules.lists_each_once(result.timetables, result.unsaveable, result.forecasts)
-  }
-
-  claim if succeeds {
-    every lost in result.unsaveable {
-      (lost.shortfall is :no_route) == routes.all(route => not route.slots.has(lost.slot))
-    }
-  }
-
-  // The walks are those that `time_routes` got from the caller during this call.
-  claim if succeeds {
-    result.timetables.size == routes.size and any time_routes returned timed {
-      timed.size == routes.size and every index, course in timed {
-        course.route == routes[index]
-          and course.starts_when_free(now)
-          and rules.is_sound(result.timetables[index], course, result.forecasts)
-          and every lost in result.unsaveable {
-            rules.is_out_of_reach(
-              result.forecasts[lost.slot_index],
-              result.timetables[index],
-              course,
-            )
-          }
-      }
-    }
-  }
-
-  claim if succeeds {
-    result.timetables.size == routes.size and every index, timetable in result.timetables {
-      rules.is_still_to_come(timetable, routes[index], result.forecasts, now)
-    }
+    promises.hold_for(result, log_folder, slots, routes, now, window)
   }
 
   claim if succeeds { rules.has_no_late_bins(result.timetables) }
@@ -124,83 +52,11 @@ export fn plan_refills_with_late_bins(
   now: Moment,
   window: Window,
 ) waits -> Plan fails LayoutProblem | LogProblem {
-  // This claims all that `plan_refills` does, apart from having no late bins, and then more.
   claim if succeeds {
-    result.forecasts.size == slots.size and every index, forecast in result.forecasts {
-      forecast.slot == slots[index]
-        and forecast.empty_at == forecast.stock.empty_at(forecast.rate, now)
-    }
+    promises.hold_for(result, log_folder, slots, routes, now, window)
   }
 
-  claim if succeeds {
-    any read_folder(folder) returned read {
-      folder == system.any_path(log_folder) and every forecast in result.forecasts {
-        history.supports(read.events.get(forecast.slot.id) else [], forecast, now, window)
-      }
-    }
-  }
-
-  claim if succeeds {
-    any read_folder(folder) returned read {
-      folder == system.any_path(log_folder)
-        and result.overdue_cards
-          == slots
-            .filter(
-              slot => history.is_card_overdue(read.events.get(slot.id) else [], slot.bin_size, now)
-            )
-            .map(slot => slot.id)
-    }
-  }
-
-  claim if succeeds {
-    any read_folder returned read {
-      result.unfinished_logs == read.unfinished and every id: Text {
-        result.unknown_slots.has(id) == (read.events.has(id) and slots.all(slot => slot.id != id))
-      }
-    }
-  }
-
-  claim if succeeds {
-    every index in 1..result.unknown_slots.size {
-      result.unknown_slots[index - 1] < result.unknown_slots[index]
-    }
-  }
-
-  claim if succeeds {
-    rules.lists_each_once(result.timetables, result.unsaveable, result.forecasts)
-  }
-
-  claim if succeeds {
-    every lost in result.unsaveable {
-      (lost.shortfall is :no_route) == routes.all(route => not route.slots.has(lost.slot))
-    }
-  }
-
-  // The walks are those that `time_routes` got from the caller during this call.
-  claim if succeeds {
-    result.timetables.size == routes.size and any time_routes returned timed {
-      timed.size == routes.size and every index, course in timed {
-        course.route == routes[index]
-          and course.starts_when_free(now)
-          and rules.is_sound(result.timetables[index], course, result.forecasts)
-          and every lost in result.unsaveable {
-            rules.is_out_of_reach(
-              result.forecasts[lost.slot_index],
-              result.timetables[index],
-              course,
-            )
-          }
-      }
-    }
-  }
-
-  claim if succeeds {
-    result.timetables.size == routes.size and every index, timetable in result.timetables {
-      rules.is_still_to_come(timetable, routes[index], result.forecasts, now)
-    }
-  }
-
-  // `assign` makes the plan that `plan_refills` would return.
+  // Late bins cost no stop. `assign` makes the plan that `plan_refills` would return.
   claim if succeeds {
     any time_routes returned timed {
       if assign(result.forecasts, timed) returns without {
@@ -209,10 +65,12 @@ export fn plan_refills_with_late_bins(
     }
   }
 
+  // Each unsaveable slot on a route has a late bin for each empty bin, and no other has any.
   claim if succeeds {
     rules.replaces_each_empty_bin(result.timetables, result.unsaveable, result.forecasts)
   }
 
+  // A shortfall is the wait for the slot's earliest late bin.
   claim if succeeds {
     every lost in result.unsaveable {
       rules.is_short_until_late_bin(lost, rules.late_bins_in(result.timetables), result.forecasts)
@@ -230,6 +88,10 @@ fn make_plan(
   window: Window,
   with_late_bins: Bool,
 ) -> Plan {
+  claim if succeeds {
+    promises.hold_for(result, log_folder, slots, routes, now, window)
+  }
+
   courses = time_routes(routes, slots, now, bins_per_slot: if with_late_bins { 2 } else { 1 })
   logs = read_folder(system.any_path(log_folder))
   (forecasts, overdue_cards) = report_on(slots, logs, now, window)
@@ -262,10 +124,7 @@ fn report_on(
   now: Moment,
   window: Window,
 ) -> (List<Forecast>, List<Text>) {
-  claim result.1
-    == slots
-      .filter(slot => history.is_card_overdue(read.events.get(slot.id) else [], slot.bin_size, now))
-      .map(slot => slot.id)
+  claim promises.lists_overdue(result.1, slots, read, now)
 
   var forecasts = List<Forecast>(), overdue_cards = List<Text>()
   for slot in slots {
