@@ -3,6 +3,7 @@
 part lemmas/forecast
 
 import ./history
+import ./ledger { Ledger }
 
 // How many parts are in a bin that isn't empty.
 pub type Parts = u32 where it >= 1
@@ -15,9 +16,6 @@ pub type WorkTime = Duration where it >= 0s
 
 // The latest Moment, in microseconds since 1970.
 pub const end_of_calendar = 1 << 59
-
-// A card that comes sooner than this after the last that counted is the same card, scanned again.
-const repeat_within = 30s
 
 // A place in the supermarket that holds one part in two bins.
 pub data Slot {
@@ -75,74 +73,44 @@ pub fn Report.new(slot: Slot, events: [Event], now: Moment, window: Window) -> R
   claim forecast.empty_at == forecast.stock.empty_at(forecast.rate, now)
   claim result.is_card_overdue == history.is_card_overdue(events, slot.bin_size, now)
 
-  var so_far = events.filter(event => event.at <= now)
-  spec unsorted = so_far
-  so_far.sort_by_int(event => event.turn())
-  prove so_far == history.in_order(events, now) by {
-    stable_sorts_agree(
-      so_far,
-      history.in_order(events, now),
-      unsorted,
-      (a, b) => history.comes_before(a, b),
-    )
+  so_far = events_so_far(events, now)
+  ledger = Ledger(so_far, slot.bin_size)
+  Report {
+    forecast: Forecast(slot, ledger.stock, recent_rate(so_far, now, window), now),
+    is_card_overdue: ledger.is_card_overdue(),
   }
+}
 
-  // The picks may show that a second bin is empty before its card is scanned. That card can come
-  // even after a refill, and isn't news of another empty bin. Only one is waited for, or more picks
-  // could hide more cards, and make the slot seem to last longer.
-  var stock = Stock.two_bins, is_card_to_come = false
+// Projects the stock at the rate of the recent picks, or at the usual rate if those give way to it.
+fn Forecast.new(slot: Slot, stock: Stock, recent: Rate, now: Moment) -> Forecast {
+  claim history.has_rate_for(result, recent.parts, recent.per)
 
-  // When the last card that wasn't a repeat came, unless there's been a refill since.
-  var last_card: Moment? = none
-
-  // The parts picked since a bin was last known to be started. A card shows that, and so does a
-  // refill that finds both bins, since it must replace one whose card was missed.
-  var used: u64 = 0
-  for done, event in so_far {
-    invariant history.tally(so_far[..done], slot.bin_size).shows(stock, slot.bin_size)
-    invariant history.tally(so_far[..done], slot.bin_size).is_unscanned == is_card_to_come
-    invariant history.tally(so_far[..done], slot.bin_size).last_card == last_card
-    invariant history.tally(so_far[..done], slot.bin_size).used == used
-
-    match event.change {
-      :empty if last_card is some(at) and event.at - at < repeat_within => continue
-      :empty => {
-        last_card = event.at
-        used = 0
-      }
-      :refill if stock is :two_bins => used = 0
-      :refill => last_card = none
-      :pick(parts) => used += parts
-    }
-
-    if event.change is :empty and is_card_to_come {
-      is_card_to_come = false
-      continue
-    }
-
-    next = stock.after(event, slot.bin_size)
-    match (stock, event.change, next) {
-      (:second_bin(_), :pick(_), :ran_out(_)) => is_card_to_come = true
-      (_, _, :two_bins) => is_card_to_come = false
-      else => {}
-    }
-
-    stock = next
-  }
-
-  recent = recent_rate(so_far, now, window)
   (rate, is_usual_rate) = match slot.usual_rate {
     some(usual) if recent.gives_way_to(usual, stock) => (usual, true)
     else => (recent, false)
   }
 
-  Report {
-    forecast: Forecast { slot, stock, rate, is_usual_rate, empty_at: stock.empty_at(rate, now) },
-    is_card_overdue: stock is :two_bins and used > slot.bin_size,
-  }
+  Forecast { slot, stock, rate, is_usual_rate, empty_at: stock.empty_at(rate, now) }
 }
 
 pub fn Forecast.needs_bin(self) -> Bool { @stock is not :two_bins }
+
+// The events up to now, in the order that they count.
+fn events_so_far(events: [Event], now: Moment) -> List<Event> {
+  claim result == history.in_order(events, now)
+
+  var so_far = events.filter(event => event.at <= now)
+  spec unsorted = so_far
+  so_far.sort_by_int(event => event.turn())
+  proof stable_sorts_agree(
+    so_far,
+    history.in_order(events, now),
+    unsorted,
+    (a, b) => history.comes_before(a, b),
+  )
+
+  so_far
+}
 
 // Events count in the order of their times. At one time, the pick that emptied a bin comes before
 // the bin's card, and the card before its refill.
@@ -151,19 +119,6 @@ fn Event.turn(self) -> Int {
     :pick(_) => 0
     :empty => 1
     :refill => 2
-  }
-}
-
-fn Stock.after(self, event: Event, bin_size: Parts) -> Stock {
-  match (self, event.change) {
-    (:two_bins, :empty) => :second_bin(bin_size)
-    (:two_bins, :pick(_) | :refill) => :two_bins
-    (:second_bin(left), :pick(parts)) if parts < left => :second_bin(left - parts)
-    (:second_bin(_), :pick(_) | :empty) => :ran_out(event.at)
-    (:second_bin(_), :refill) => :two_bins
-    (:ran_out(_), :pick(_) | :empty) => self
-    // One bin came and both were empty, so the slot is still a bin short.
-    (:ran_out(_), :refill) => :second_bin(bin_size)
   }
 }
 
