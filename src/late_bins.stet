@@ -6,32 +6,10 @@ part of planner
 // where the stop that gives way is among its jobs.
 data Way { runner: Size, job: Job, index: Size, displaces: Size? = none, restocked_at: Int }
 
-// Each scheduled job is one of the choices, or a late bin for one.
-spec fn Planner.keeps_to_choices(self) -> Bool {
-  (every slot, list in @choices {
-    every choice in list {
-      choice.job.slot_index == slot
-        and choice.job.unloading >= 0
-        and choice.runner < @schedules.size
-    }
-  })
-    and every runner, schedule in @schedules {
-      schedule.course.lap >= 0 and every trip in schedule.trips {
-        every job in trip.jobs { @offers(runner, job) or @offers_late(runner, job) }
-      }
-    }
-}
-
-spec fn Planner.offers_late(self, runner: Int, job: Job) -> Bool {
-  job.slot_index < @choices.size and any choice in @choices[job.slot_index] {
-    choice.runner == runner and choice.job.as_late_bin() == job
-  }
-}
-
 // Each runner has all the bins that they had in the earlier planner, and any new late ones are for
 // these slots.
 spec fn Planner.builds_on(self, earlier: Planner, slots: [Size]) -> Bool {
-  @keeps_to_choices()
+  @is_consistent(with_late_bins: true)
     and @choices == earlier.choices
     and @is_as_busy_as(earlier)
     and every runner, schedule in @schedules {
@@ -120,7 +98,7 @@ pub fn assign_with_late_bins(
   (timetables, unsaveable)
 }
 
-// The indexes of the slots that get late bins, in the order of their turns.
+// The indexes of the slots that get late bins, by their empty times and then as they're listed.
 fn in_turn(given_up: [Unsaveable], forecasts: [Forecast]) -> List<Size> {
   proved require every lost in given_up { lost.slot_index < forecasts.size }
   claim every index in result { index < forecasts.size }
@@ -129,18 +107,13 @@ fn in_turn(given_up: [Unsaveable], forecasts: [Forecast]) -> List<Size> {
   }
 
   var turns = given_up.filter(lost => lost.shortfall is :minutes(_)).map(lost => lost.slot_index)
-  turns.sort_by(slot_index => by_empty_time(forecasts, slot_index))
+  turns.sort_by(slot_index => (deadline_for(forecasts[slot_index]), slot_index))
   turns
-}
-
-// Orders slots by their empty time, with none as the latest, and then as they're listed.
-fn by_empty_time(forecasts: [Forecast], slot_index: Size) -> (Int, Size) {
-  (forecasts[slot_index].empty_at.map(at => at.micros()) else no_deadline, slot_index)
 }
 
 // Gives each of these slots a late bin, and then another to each that has run out.
 fn Planner.place_late_bins(edit self, turns: [Size], forecasts: [Forecast]) {
-  proved require @keeps_to_choices() and @choices.size == forecasts.size
+  proved require @is_consistent(with_late_bins: true) and @choices.size == forecasts.size
   proved require every index in turns { index < forecasts.size }
   claim @builds_on(old self, turns)
   claim every slot, forecast in forecasts {
@@ -175,7 +148,7 @@ fn Planner.place_late_bins(edit self, turns: [Size], forecasts: [Forecast]) {
 
 // Gives a slot one late bin, by the way that unloads it soonest and leaves every stop in time.
 fn Planner.place_late(edit self, slot_index: Size, is_first: Bool) {
-  proved require @keeps_to_choices() and slot_index < @choices.size
+  proved require @is_consistent(with_late_bins: true) and slot_index < @choices.size
   claim @builds_on(old self, [slot_index])
   claim every slot: Int {
     @visits(slot) == (old self).visits(slot) + if slot == slot_index { 1 } else { 0 }
@@ -192,7 +165,7 @@ fn Planner.place_late(edit self, slot_index: Size, is_first: Bool) {
 
 // Returns false if it would leave a stop late.
 fn Planner.try_way(edit self, way: Way) -> Bool {
-  proved require @keeps_to_choices() and @offers_late(way.runner, way.job)
+  proved require @is_consistent(with_late_bins: true) and @offers_late(way.runner, way.job)
   claim if result { @builds_on(old self, [way.job.slot_index]) } else { self == old self }
   claim if result {
     every slot: Int {
@@ -208,7 +181,7 @@ fn Planner.try_way(edit self, way: Way) -> Bool {
 
 // The ways that might take a late bin to this slot, the best first.
 fn Planner.ways(self, slot_index: Size, is_first: Bool) -> List<Way> {
-  proved require @keeps_to_choices() and slot_index < @choices.size
+  proved require @is_consistent(with_late_bins: true) and slot_index < @choices.size
   claim every way in result {
     way.job.slot_index == slot_index and @offers_late(way.runner, way.job)
   }

@@ -34,8 +34,9 @@ data Offer { runner: Size, opening: Opening }
 // The plan so far: the ways to serve each slot, and each runner's schedule.
 type Planner { choices: List<List<Choice>>, schedules: List<Schedule> }
 
-// Each choice is filed under its own slot, and each scheduled job is one of the choices.
-spec fn Planner.is_consistent(self) -> Bool {
+// Each choice is filed under its own slot. Each scheduled job is one of the choices or, if late
+// bins are allowed, a late bin for one.
+spec fn Planner.is_consistent(self, with_late_bins: Bool) -> Bool {
   (every slot, list in @choices {
     every choice in list {
       choice.job.slot_index == slot
@@ -45,7 +46,9 @@ spec fn Planner.is_consistent(self) -> Bool {
   })
     and every runner, schedule in @schedules {
       schedule.course.lap >= 0 and every trip in schedule.trips {
-        every job in trip.jobs { @offers(runner, job) }
+        every job in trip.jobs {
+          @offers(runner, job) or (with_late_bins and @offers_late(runner, job))
+        }
       }
     }
 }
@@ -55,11 +58,17 @@ spec fn Planner.offers(self, runner: Int, job: Job) -> Bool {
     and any choice in @choices[job.slot_index] { choice.runner == runner and choice.job == job }
 }
 
+spec fn Planner.offers_late(self, runner: Int, job: Job) -> Bool {
+  job.slot_index < @choices.size and any choice in @choices[job.slot_index] {
+    choice.runner == runner and choice.job.as_late_bin() == job
+  }
+}
+
 spec fn Planner.visits(self, slot: Int) -> Int { @schedules.sum(schedule => schedule.visits(slot)) }
 
 // It's consistent, and has the earlier planner's choices and courses.
 spec fn Planner.follows(self, earlier: Planner) -> Bool {
-  @is_consistent()
+  @is_consistent(with_late_bins: false)
     and @choices == earlier.choices
     and @schedules.size == earlier.schedules.size
     and every runner, schedule in @schedules { schedule.course == earlier.schedules[runner].course }
@@ -148,7 +157,7 @@ pub fn assign(forecasts: [Forecast], courses: [Course]) -> (List<Timetable>, Lis
 // Places each slot that needs a bin and can be saved, and lists the rest.
 fn schedule_stops(forecasts: [Forecast], courses: [Course]) -> (Planner, List<Unsaveable>) {
   proved require are_timed(courses, forecasts)
-  claim result.0.is_consistent()
+  claim result.0.is_consistent(with_late_bins: false)
     and result.0.is_for(forecasts, courses)
     and result.0.cannot_save(result.1)
   claim every slot, forecast in forecasts {
@@ -229,7 +238,7 @@ fn choices_by_slot(forecasts: [Forecast], courses: [Course]) -> List<List<Choice
         position,
         walk: waypoint.walk,
         unloading: forecast.slot.unloading.micros(),
-        deadline: forecast.empty_at.map(at => at.micros()) else no_deadline,
+        deadline: deadline_for(forecast),
       }
 
       choices[waypoint.slot_index].push(Choice { runner, job })
@@ -237,6 +246,10 @@ fn choices_by_slot(forecasts: [Forecast], courses: [Course]) -> List<List<Choice
   }
 
   choices
+}
+
+fn deadline_for(forecast: Forecast) -> Int {
+  forecast.empty_at.map(at => at.micros()) else no_deadline
 }
 
 // Each of these waypoints of a runner's is among the choices for its slot.
@@ -283,7 +296,7 @@ fn last_departure(choices: [Choice]) -> Int {
 
 // Gives a slot to the runner who can restock it soonest. Returns false if none can in time.
 fn Planner.place(edit self, slot_index: Size) -> Bool {
-  proved require @is_consistent() and slot_index < @choices.size
+  proved require @is_consistent(with_late_bins: false) and slot_index < @choices.size
   claim if result { @adds(old self, slot_index) } else { self == old self }
   claim if result { @is_as_busy_as(old self) } else { @is_too_busy_for(@choices[slot_index]) }
 
@@ -295,7 +308,7 @@ fn Planner.place(edit self, slot_index: Size) -> Bool {
 // Gives a slot another's place on a cart, if that one can still be served in time some other way.
 // Otherwise a slot that two runners pass could fill the only cart that passes this one.
 fn Planner.place_by_moving_another(edit self, slot_index: Size) -> Bool {
-  proved require @is_consistent() and slot_index < @choices.size
+  proved require @is_consistent(with_late_bins: false) and slot_index < @choices.size
   claim if result { @adds(old self, slot_index) } else { self == old self }
 
   for choice in copy @choices[slot_index] {
@@ -311,7 +324,8 @@ fn Planner.place_by_moving_another(edit self, slot_index: Size) -> Bool {
 
 // Places each of these slots that there's now room for, in order, and returns the rest.
 fn Planner.reconsider(edit self, unsaveable: [Unsaveable]) -> List<Unsaveable> {
-  proved require @is_consistent() and every lost in unsaveable { lost.slot_index < @choices.size }
+  proved require @is_consistent(with_late_bins: false)
+    and every lost in unsaveable { lost.slot_index < @choices.size }
   claim @follows(old self) and every lost in result { unsaveable.has(lost) }
   claim @cannot_save(result)
   claim every slot: Int {
@@ -330,7 +344,7 @@ fn Planner.reconsider(edit self, unsaveable: [Unsaveable]) -> List<Unsaveable> {
 // Gives a slot a trip of its own, ahead of trips that can wait. On a slot's own turn there's no
 // need to try that, since all that's been planned is more urgent, and a move would do as well.
 fn Planner.place_ahead(edit self, slot_index: Size) -> Bool {
-  proved require @is_consistent() and slot_index < @choices.size
+  proved require @is_consistent(with_late_bins: false) and slot_index < @choices.size
   claim if result { @adds(old self, slot_index) } else { self == old self }
   claim @is_as_busy_as(old self)
 
@@ -345,7 +359,7 @@ fn Planner.place_ahead(edit self, slot_index: Size) -> Bool {
 
 // Tries the choice in place of each job on one of its runner's trips.
 fn Planner.swap_into_trip(edit self, choice: Choice, index: Size) -> Bool {
-  proved require @is_consistent() and @offers(choice.runner, choice.job)
+  proved require @is_consistent(with_late_bins: false) and @offers(choice.runner, choice.job)
   proved require choice.runner < @schedules.size and index < @schedules[choice.runner].trips.size
   claim if result { @adds(old self, choice.job.slot_index) } else { self == old self }
 
@@ -365,7 +379,7 @@ fn Planner.swap_into_trip(edit self, choice: Choice, index: Size) -> Bool {
 
 fn Planner.soonest(self, choices: [Choice]) -> Offer? {
   claim if result is some(offer) { @is_offer(offer, choices) }
-  claim if result is none and @is_consistent() { @is_too_busy_for(choices) }
+  claim if result is none and @is_consistent(with_late_bins: false) { @is_too_busy_for(choices) }
 
   var best: Offer? = none
   for choice in choices {

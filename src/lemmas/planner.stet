@@ -3,7 +3,7 @@
 part of planner
 
 proof fn has_only_stops(planner: Planner, forecasts: [Forecast], courses: [Course]) {
-  require planner.is_consistent()
+  require planner.is_consistent(with_late_bins: false)
     and planner.is_for(forecasts, courses)
     and are_timed(courses, forecasts)
   claim every schedule in planner.schedules { schedule.is_real(forecasts) }
@@ -47,7 +47,7 @@ proof fn has_no_stop(timetables: [Timetable], courses: [Course], forecasts: [For
 }
 
 proof fn has_real_jobs(planner: Planner, forecasts: [Forecast], courses: [Course]) {
-  require planner.keeps_to_choices()
+  require planner.is_consistent(with_late_bins: true)
     and planner.is_for(forecasts, courses)
     and are_timed(courses, forecasts)
   claim every schedule in planner.schedules { schedule.is_real(forecasts) }
