@@ -2,9 +2,9 @@
 
 part of planner
 
-// A way to take a late bin, on a runner's trip at this index. If the trip is full, `displaces` is
-// where the stop that gives way is among its jobs.
-data Way { runner: Size, job: Job, index: Size, displaces: Size? = none, restocked_at: Int }
+// A place to try for a late bin, on a runner's trip at this index. If the trip is full, `displaces`
+// is where the stop that gives way is among its jobs. Unlike an Offer, it may leave a stop late.
+data Attempt { runner: Size, job: Job, index: Size, displaces: Size? = none, restocked_at: Int }
 
 // Each runner has all the bins that they had in the earlier planner, and any new late ones are for
 // these slots.
@@ -146,7 +146,7 @@ fn Planner.place_late_bins(edit self, turns: [Size], forecasts: [Forecast]) {
   }
 }
 
-// Gives a slot one late bin, by the way that unloads it soonest and leaves every stop in time.
+// Gives a slot one late bin, wherever it's unloaded soonest and leaves every stop in time.
 fn Planner.place_late(edit self, slot_index: Size, is_first: Bool) {
   proved require @is_consistent(with_late_bins: true) and slot_index < @choices.size
   claim @builds_on(old self, [slot_index])
@@ -154,68 +154,71 @@ fn Planner.place_late(edit self, slot_index: Size, is_first: Bool) {
     @visits(slot) == (old self).visits(slot) + if slot == slot_index { 1 } else { 0 }
   }
 
-  for way in @ways(slot_index, is_first) {
+  for attempt in @attempts_for(slot_index, is_first) {
     invariant self == old self
 
-    if @try_way(way) { return }
+    if @carry_out(attempt) { return }
   }
 
   panic("a job with no deadline fits in a new trip")
 }
 
-// Returns false if it would leave a stop late.
-fn Planner.try_way(edit self, way: Way) -> Bool {
-  proved require @is_consistent(with_late_bins: true) and @offers_late(way.runner, way.job)
-  claim if result { @builds_on(old self, [way.job.slot_index]) } else { self == old self }
+// Returns false, and changes nothing, if it would leave a stop late.
+fn Planner.carry_out(edit self, attempt: Attempt) -> Bool {
+  proved require @is_consistent(with_late_bins: true)
+    and @has_late_choice(attempt.runner, attempt.job)
+  claim if result { @builds_on(old self, [attempt.job.slot_index]) } else { self == old self }
   claim if result {
     every slot: Int {
-      @visits(slot) == (old self).visits(slot) + way.job.visits(slot)
+      @visits(slot) == (old self).visits(slot) + attempt.job.visits(slot)
     }
   }
 
-  match way.displaces {
-    some(at) => @schedules[way.runner].displace(way.index, at, way.job)
-    none => @schedules[way.runner].add(way.job, from: way.index)
+  match attempt.displaces {
+    some(at) => @schedules[attempt.runner].displace(attempt.index, at, attempt.job)
+    none => @schedules[attempt.runner].add(attempt.job, from: attempt.index)
   }
 }
 
-// The ways that might take a late bin to this slot, the best first.
-fn Planner.ways(self, slot_index: Size, is_first: Bool) -> List<Way> {
+// The places to try for a late bin to this slot, the best first.
+fn Planner.attempts_for(self, slot_index: Size, is_first: Bool) -> List<Attempt> {
   proved require @is_consistent(with_late_bins: true) and slot_index < @choices.size
-  claim every way in result {
-    way.job.slot_index == slot_index and @offers_late(way.runner, way.job)
+  claim every attempt in result {
+    attempt.job.slot_index == slot_index and @has_late_choice(attempt.runner, attempt.job)
   }
 
-  var ways = List<Way>()
+  var attempts = List<Attempt>()
   for choice in @choices[slot_index] {
     (runner, job) = (choice.runner, choice.job.as_late_bin())
 
     // A later trip couldn't unload it any sooner than the first that can take it.
     opening = @schedules[runner].opening(job) else continue
-    ways.push(Way { runner, job, index: opening.index, restocked_at: opening.restocked_at })
-    if is_first { ways.append(@displacements(runner, job, opening.index)) }
+    attempts.push(Attempt { runner, job, index: opening.index, restocked_at: opening.restocked_at })
+    if is_first { attempts.append(@displacements(runner, job, opening.index)) }
   }
 
-  ways.sort_by(way => (way.restocked_at, way.runner, way.index, way.job.position))
-  ways
+  attempts.sort_by(
+    attempt => (attempt.restocked_at, attempt.runner, attempt.index, attempt.job.position)
+  )
+  attempts
 }
 
-// The ways to take a stop's place on a full trip before this index. They may leave a stop late.
-fn Planner.displacements(self, runner: Size, job: Job, before: Size) -> List<Way> {
-  claim every way in result { way.runner == runner and way.job == job }
+// The attempts to take a stop's place on a full trip before this index.
+fn Planner.displacements(self, runner: Size, job: Job, before: Size) -> List<Attempt> {
+  claim every attempt in result { attempt.runner == runner and attempt.job == job }
 
   schedule = @schedules[runner]
-  var ways = List<Way>(), departs = schedule.course.first_departure
+  var attempts = List<Attempt>(), departs = schedule.course.first_departure
   for index, trip in schedule.trips[..before] {
     if trip.jobs.size == schedule.course.route.cart_bins and trip.last_to_empty() is some(at) {
       restocked_at = departs + trip.dropping(at).adding(job).time_to_finish(job)
-      ways.push(Way { runner, job, index, displaces: at, restocked_at })
+      attempts.push(Attempt { runner, job, index, displaces: at, restocked_at })
     }
 
     departs += schedule.turnaround(trip)
   }
 
-  ways
+  attempts
 }
 
 // The slot is listed as it was, unless it's on a route and has no late bin.

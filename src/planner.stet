@@ -26,12 +26,14 @@ pub type Shortfall =
   // No route passes the slot.
   | no_route
 
-// A way to serve a slot: as this job, by the runner with this index.
+// One of the times that a route passes a slot: the runner with this index could do this job there.
+// It doesn't say on which trip.
 data Choice { runner: Size, job: Job }
 
+// Where a choice fits into its runner's schedule as it stands, with nothing late.
 data Offer { runner: Size, opening: Opening }
 
-// The plan so far: the ways to serve each slot, and each runner's schedule.
+// The plan so far: each slot's choices, and each runner's schedule.
 type Planner { choices: List<List<Choice>>, schedules: List<Schedule> }
 
 // Each choice is filed under its own slot. Each scheduled job is one of the choices or, if late
@@ -47,18 +49,18 @@ spec fn Planner.is_consistent(self, with_late_bins: Bool) -> Bool {
     and every runner, schedule in @schedules {
       schedule.course.lap >= 0 and every trip in schedule.trips {
         every job in trip.jobs {
-          @offers(runner, job) or (with_late_bins and @offers_late(runner, job))
+          @has_choice(runner, job) or (with_late_bins and @has_late_choice(runner, job))
         }
       }
     }
 }
 
-spec fn Planner.offers(self, runner: Int, job: Job) -> Bool {
+spec fn Planner.has_choice(self, runner: Int, job: Job) -> Bool {
   job.slot_index < @choices.size
     and any choice in @choices[job.slot_index] { choice.runner == runner and choice.job == job }
 }
 
-spec fn Planner.offers_late(self, runner: Int, job: Job) -> Bool {
+spec fn Planner.has_late_choice(self, runner: Int, job: Job) -> Bool {
   job.slot_index < @choices.size and any choice in @choices[job.slot_index] {
     choice.runner == runner and choice.job.as_late_bin() == job
   }
@@ -107,7 +109,7 @@ spec fn Planner.is_for(self, forecasts: [Forecast], courses: [Course]) -> Bool {
   are_real(@choices, forecasts, courses)
     and @schedules.size == courses.size
     and every runner, course in courses {
-      @schedules[runner].course == course and offers_stops(@choices, runner, course.waypoints)
+      @schedules[runner].course == course and has_choices_for(@choices, runner, course.waypoints)
     }
 }
 
@@ -197,8 +199,9 @@ fn schedule_stops(forecasts: [Forecast], courses: [Course]) -> (Planner, List<Un
 
   // A move since a slot's turn may have shortened its wait.
   for edit lost in unsaveable {
-    if lost.shortfall is :minutes(then) and planner.shortfall(lost.slot_index) is :minutes(now) {
-      lost.shortfall = :minutes(min(then, now))
+    if lost.shortfall is :minutes(short_at_turn)
+        and planner.shortfall(lost.slot_index) is :minutes(short_at_end) {
+      lost.shortfall = :minutes(min(short_at_turn, short_at_end))
     }
   }
 
@@ -223,14 +226,14 @@ fn choices_by_slot(forecasts: [Forecast], courses: [Course]) -> List<List<Choice
   }
 
   claim are_real(result, forecasts, courses)
-  claim every runner, course in courses { offers_stops(result, runner, course.waypoints) }
+  claim every runner, course in courses { has_choices_for(result, runner, course.waypoints) }
 
   var choices = List.filled(forecasts.size, List<Choice>())
   for runner, course in courses {
     invariant are_real(choices, forecasts, courses)
 
     for position, waypoint in course.waypoints {
-      invariant offers_stops(choices, runner, course.waypoints[..position])
+      invariant has_choices_for(choices, runner, course.waypoints[..position])
 
       forecast = forecasts[waypoint.slot_index]
       job = Job {
@@ -253,7 +256,7 @@ fn deadline_for(forecast: Forecast) -> Int {
 }
 
 // Each of these waypoints of a runner's is among the choices for its slot.
-spec fn offers_stops(choices: [List<Choice>], runner: Int, waypoints: [Waypoint]) -> Bool {
+spec fn has_choices_for(choices: [List<Choice>], runner: Int, waypoints: [Waypoint]) -> Bool {
   every position, waypoint in waypoints {
     waypoint.slot_index < choices.size and any choice in choices[waypoint.slot_index] {
       choice.runner == runner and choice.job.position == position
@@ -359,7 +362,7 @@ fn Planner.place_ahead(edit self, slot_index: Size) -> Bool {
 
 // Tries the choice in place of each job on one of its runner's trips.
 fn Planner.swap_into_trip(edit self, choice: Choice, index: Size) -> Bool {
-  proved require @is_consistent(with_late_bins: false) and @offers(choice.runner, choice.job)
+  proved require @is_consistent(with_late_bins: false) and @has_choice(choice.runner, choice.job)
   proved require choice.runner < @schedules.size and index < @schedules[choice.runner].trips.size
   claim if result { @adds(old self, choice.job.slot_index) } else { self == old self }
 
