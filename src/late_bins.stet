@@ -24,6 +24,20 @@ spec fn Planner.builds_on(self, earlier: Planner, slots: [Size]) -> Bool {
     }
 }
 
+// It has one more bin than the earlier planner for each turn, or two if the slot has run out.
+spec fn Planner.adds_bins_for(
+  self,
+  earlier: Planner,
+  turns: [Size],
+  forecasts: [Forecast],
+) -> Bool {
+  every slot, forecast in forecasts {
+    bins = turns.count(index => index == slot)
+    @visits(slot)
+      == earlier.visits(slot) + bins + if forecast.stock is :ran_out(_) { bins } else { 0 }
+  }
+}
+
 // A slot that has run out is empty from then on, and no cart leaves before that.
 spec fn start_after_running_out(courses: [Course], forecasts: [Forecast]) -> Bool {
   every forecast in forecasts {
@@ -71,40 +85,26 @@ pub fn assign_with_late_bins(
   unsaveable = still_unsaveable(given_up, late_bins, forecasts)
 
   proof has_only_stops(stops_only, forecasts, courses)
-  prove every slot in turns { stops_only.visits(slot) == 0 } by {
-    has_no_negative_visits(stops_only, slot)
-    prove 1
-      <= rules.listed_on_route(given_up, slot)
-      <= given_up.count(lost => lost.slot_index == slot)
-  }
-
-  proof loses_no_stop(timetables, planner, stops_only, turns, forecasts)
+  proof loses_no_stop(timetables, planner, stops_only, given_up, turns, forecasts)
   proof stays_out_of_reach(timetables, planner, unsaveable, forecasts, courses)
-  prove every slot, forecast in forecasts {
-    stops = timetables.sum(timetable => rules.stops_at(timetable, slot))
-    late = timetables.sum(timetable => rules.late_bins_at(timetable, slot))
-    stops + unsaveable.count(lost => lost.slot_index == slot)
-        == (if forecast.stock is :two_bins { 0 } else { 1 })
-      and late
-        == if rules.listed_on_route(unsaveable, slot) > 0 { rules.empty_bins(forecast) } else { 0 }
-  } by {
-    rules.counts_late_bins(timetables, slot)
-    prove rules.listed_on_route(given_up, slot) <= given_up.count(lost => lost.slot_index == slot)
-    has_no_negative_visits(stops_only, slot)
-    if not turns.any(index => index == slot) { has_none_late(timetables, planner, forecasts, slot) }
-    if forecast.stock is :ran_out(_) { has_no_stop(timetables, courses, forecasts, slot) }
-  }
-
+  proof counts_each_bin(
+    timetables, unsaveable, planner, stops_only, given_up, turns, forecasts, courses,
+  )
   (timetables, unsaveable)
+}
+
+// Each slot that was given up on has a turn if a route passes it, and no other slot has one.
+spec fn are_turns_for(turns: [Size], given_up: [Unsaveable]) -> Bool {
+  every slot: Int {
+    turns.count(index => index == slot) == rules.listed_on_route(given_up, slot)
+  }
 }
 
 // The indexes of the slots that get late bins, by their empty times and then as they're listed.
 fn in_turn(given_up: [Unsaveable], forecasts: [Forecast]) -> List<Size> {
   proved require every lost in given_up { lost.slot_index < forecasts.size }
   claim every index in result { index < forecasts.size }
-  claim every slot: Int {
-    result.count(index => index == slot) == rules.listed_on_route(given_up, slot)
-  }
+  claim are_turns_for(result, given_up)
 
   var turns = given_up.filter(lost => lost.shortfall is :minutes(_)).map(lost => lost.slot_index)
   turns.sort_by(slot_index => (deadline_for(forecasts[slot_index]), slot_index))
@@ -115,12 +115,7 @@ fn in_turn(given_up: [Unsaveable], forecasts: [Forecast]) -> List<Size> {
 fn Planner.place_late_bins(edit self, turns: [Size], forecasts: [Forecast]) {
   proved require @is_consistent(with_late_bins: true) and @choices.size == forecasts.size
   proved require every index in turns { index < forecasts.size }
-  claim @builds_on(old self, turns)
-  claim every slot, forecast in forecasts {
-    bins = turns.count(index => index == slot)
-    @visits(slot)
-      == (old self).visits(slot) + bins + if forecast.stock is :ran_out(_) { bins } else { 0 }
-  }
+  claim @builds_on(old self, turns) and @adds_bins_for(old self, turns, forecasts)
 
   for done, slot_index in turns {
     invariant every slot: Int {

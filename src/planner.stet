@@ -1,6 +1,6 @@
 // Shares out the slots that need a bin among the runners, the most urgent first.
 
-part late_bins, lemmas/planner
+part late_bins, lemmas/planner, lemmas/late_bins
 
 import ./forecast { Forecast }
 import ./routes { Course, Waypoint, have_unique_ids }
@@ -104,6 +104,14 @@ spec fn Planner.cannot_save(self, unsaveable: [Unsaveable]) -> Bool {
   }
 }
 
+// Each slot that needs a bin is on one cart or listed once, and no other slot is either.
+spec fn Planner.serves_all_but(self, unsaveable: [Unsaveable], forecasts: [Forecast]) -> Bool {
+  every slot, forecast in forecasts {
+    @visits(slot) + unsaveable.count(lost => lost.slot_index == slot)
+      == if forecast.stock is :two_bins { 0 } else { 1 }
+  }
+}
+
 // It has a schedule for each course, and a choice for each time that a course passes a slot.
 spec fn Planner.is_for(self, forecasts: [Forecast], courses: [Course]) -> Bool {
   are_real(@choices, forecasts, courses)
@@ -162,11 +170,7 @@ fn schedule_stops(forecasts: [Forecast], courses: [Course]) -> (Planner, List<Un
   claim result.0.is_consistent(with_late_bins: false)
     and result.0.is_for(forecasts, courses)
     and result.0.cannot_save(result.1)
-  claim every slot, forecast in forecasts {
-    result.0.visits(slot) + result.1.count(lost => lost.slot_index == slot)
-      == if forecast.stock is :two_bins { 0 } else { 1 }
-  }
-
+  claim result.0.serves_all_but(result.1, forecasts)
   claim every lost in result.1 { lost.is_real(forecasts, courses) }
 
   var planner = Planner {
@@ -211,11 +215,7 @@ fn schedule_stops(forecasts: [Forecast], courses: [Course]) -> (Planner, List<Un
 fn Planner.timetables(self, forecasts: [Forecast]) -> List<Timetable> {
   proved require every schedule in @schedules { schedule.is_real(forecasts) }
   claim @is_shown_by(result, forecasts)
-  claim every slot: Int {
-    result.sum(timetable => rules.stops_at(timetable, slot))
-        + result.sum(timetable => rules.late_bins_at(timetable, slot))
-      == @visits(slot)
-  }
+  claim @has_bins_of(result)
 
   @schedules.map(schedule => Timetable(schedule, forecasts))
 }
