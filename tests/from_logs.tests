@@ -8,6 +8,7 @@ import /refill { Plan, plan_refills }
 import /src/forecast { Forecast, Rate, Slot, Stock }
 import /src/planner { Shortfall }
 import /src/routes { FakeFloor, Route, Travel }
+import ./log_lines { write_log }
 
 with Fs, Disk, FileInfo, FileControl = FakeDisk.new()
 
@@ -78,14 +79,13 @@ fn Shift.with_usual_rates(self, seed: Int) -> Shift {
   Shift { ..self, slots }
 }
 
+fn Shift.text_of(self, line: Line) -> Text {
+  "{@moment(line.tick)},{line.slot},{line.quantity},{line.kind.name}\n"
+}
+
 fn Shift.plan(self) -> Plan {
   for name in file_names {
-    var text: Text = "time,slot,quantity,event\n"
-    for line in @lines.filter(line => line.file == name) {
-      text.add("{@moment(line.tick)},{line.slot},{line.quantity},{line.kind.name}\n")
-    }
-
-    Fs.write_file("logs/{name}", text)
+    write_log(name, @lines.filter(line => line.file == name).map(line => @text_of(line)))
   }
 
   laps = @slots.map(slot => Route {

@@ -3,10 +3,10 @@
 // minute.
 
 import system { FakeDisk }
-import time
 import /refill { Plan, plan_refills, plan_refills_with_late_bins }
 import /src/forecast { Slot }
 import /src/routes { FakeFloor, Place, Route, Travel, route }
+import ./log_lines { at, card, pick, write_log }
 
 with Travel = FakeFloor {}, Fs, Disk, FileInfo, FileControl = FakeDisk.new()
 
@@ -14,19 +14,15 @@ const slots: List<Slot> = ["A", "B", "C", "D"].map(id => Slot { id, bin_size: 10
 
 fn ann() -> Route { route("Ann", 2, ["A", "B", "C"]) }
 
-fn at(clock: Str) -> Moment {
-  time.parse("2027-01-07T{clock}:00Z") else panic("that isn't a time")
-}
-
 fn clock_of(moment: Moment) -> Text { "{moment}"[11..19] }
 
-fn idle(id: Str) -> Text { "{at("07:40")},{id},,empty\n" }
-fn ran_out(id: Str, clock: Str) -> Text { idle(id) + "{at(clock)},{id},100,pick\n" }
+fn idle(id: Str) -> Text { card("07:40", id) }
+fn ran_out(id: Str, clock: Str) -> Text { idle(id) + pick(clock, 100, id) }
 
 // It has had 120 parts picked, and has 4 left for each minute until then.
 fn empties(id: Str, clock: Str) -> Text {
   left = 4 * ((at(clock) - at("08:00")) / 1m)
-  "{at("07:35")},{id},{20 + left},pick\n{idle(id)}{at("07:45")},{id},{100 - left},pick\n"
+  pick("07:35", 20 + left, id) + idle(id) + pick("07:45", 100 - left, id)
 }
 
 // A line for each loop, with its stops and then its late bins, and one for each unsaveable slot.
@@ -48,12 +44,8 @@ fn outline(plan: Plan) -> List<Text> {
   lines + plan.unsaveable.map(lost => "{lost.slot} {lost.shortfall}")
 }
 
-fn write_log(lines: [Text]) {
-  Fs.write_file("logs/line.csv", "time,slot,quantity,event\n{lines.join("")}")
-}
-
 fn with_late_bins(lines: [Text], runners: [Route]) -> List<Text> {
-  write_log(lines)
+  write_log("line.csv", lines)
   outline(plan_refills_with_late_bins("logs", slots, runners, at("08:00"), 30m))
 }
 
@@ -125,7 +117,7 @@ test "of two stops that empty together, the later in the slot list gives way" {
 test "a slot is saved after all, if another's late bin moves the stop that held it up" {
   unloadings: List<(Text, Duration)> = [("A", 0s), ("B", 1m), ("C", 1m), ("D", 5m)]
   uneven = unloadings.map(((id, unloading)) => Slot { id, bin_size: 100, unloading })
-  write_log([
+  write_log("line.csv", [
     ran_out("A", "07:55"),
     empties("B", "08:07"),
     empties("C", "08:02"),

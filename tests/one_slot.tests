@@ -4,27 +4,15 @@
 import file_details
 import io
 import system { FakeDisk }
-import time
-import /refill { Plan, plan_refills, plan_refills_with_late_bins }
+import /refill as library { Plan, plan_refills, plan_refills_with_late_bins }
 import /src/forecast { Slot, Stock }
 import /src/logs { LogProblem }
 import /src/planner { Shortfall }
 import /src/routes { FakeFloor, LayoutProblem, Travel, route }
 import ./interruptions { interrupt_everywhere }
+import ./log_lines { at, card, pick, refill, write_log }
 
 with Travel = FakeFloor {}, Fs, Disk, FileInfo, FileControl = FakeDisk.new()
-
-fn at(clock: Str) -> Moment {
-  time.parse("2027-01-07T{clock}Z") else panic("that isn't a time")
-}
-
-fn card(clock: Str) -> Text { "{at(clock)},A,,empty\n" }
-fn refill(clock: Str) -> Text { "{at(clock)},A,,refill\n" }
-fn pick(clock: Str, parts: Int) -> Text { "{at(clock)},A,{parts},pick\n" }
-
-fn write_log(name: Str, lines: [Text]) {
-  Fs.write_file("logs/{name}", "time,slot,quantity,event\n{lines.join("")}")
-}
 
 // What the plan says about A and its logs.
 data Outcome {

@@ -2,18 +2,19 @@
 // has bins of 100, and the window is 30 minutes.
 
 import random
-import time
+import system { FakeDisk }
 import /src/forecast { Change, Event, Forecast, Rate, Report, Slot }
+import /src/logs { read_folder }
+import ./log_lines { at, card, pick, refill, write_log }
+
+with Fs, Disk, FileInfo, FileControl = FakeDisk.new()
 
 const window = 30m
 
-fn at(clock: Str) -> Moment {
-  time.parse("2027-01-07T{clock}:00Z") else panic("that isn't a time")
+fn logged(lines: [Text]) -> List<Event> {
+  write_log("line.csv", lines)
+  copy read_folder("logs").events_at("A")
 }
-
-fn card(clock: Str) -> Event { Event { at: at(clock), change: :empty } }
-fn refill(clock: Str) -> Event { Event { at: at(clock), change: :refill } }
-fn pick(clock: Str, parts: u32) -> Event { Event { at: at(clock), change: :pick(parts) } }
 
 fn report_of(events: [Event], now: Moment) -> Report {
   Report(Slot { id: "A", bin_size: 100, unloading: 30s }, events, now, window)
@@ -39,20 +40,20 @@ fn try_removing(removed: [Event], kept: [Event], now: Moment) -> Bool {
 }
 
 test "a log stays until the slot has had both bins again, though its card has been refilled" {
-  older: List<Event> = [card("07:00")]
-  var newer: List<Event> = [pick("07:35", 100), card("07:36"), refill("07:50"), pick("07:55", 90)]
+  older = logged([card("07:00")])
+  var newer = logged([pick("07:35", 100), card("07:36"), refill("07:50"), pick("07:55", 90)])
   expect forecast_of(older + newer, at("08:00")).stock == :second_bin(10)
   expect not try_removing(older, newer, at("08:00"))
 
-  newer.push(refill("07:56"))
+  newer.append(logged([refill("07:56")]))
   expect try_removing(older, newer, at("08:00"))
   without = forecast_of(newer, at("08:00"))
   expect (without.stock, without.rate) == (:two_bins, Rate { parts: 190, per: window })
 }
 
 test "a log stays while it has events in the window" {
-  older: List<Event> = [card("07:31"), refill("07:35"), pick("07:45", 90)]
-  newer: List<Event> = [pick("07:50", 10), card("07:50"), pick("07:58", 80)]
+  older = logged([card("07:31"), refill("07:35"), pick("07:45", 90)])
+  newer = logged([pick("07:50", 10), card("07:50"), pick("07:58", 80)])
   both = forecast_of(older + newer, at("08:00"))
   expect (both.stock, both.empty_at) == (:second_bin(20), at("08:03") + 20s)
   expect not try_removing(older, newer, at("08:00"))
@@ -63,8 +64,8 @@ test "a log stays while it has events in the window" {
 }
 
 // Whether the card is overdue at 08:00 with the older events, and once they've been removed.
-fn warnings(older: [Event], newer: [Event]) -> (Bool, Bool) {
-  now = at("08:00")
+fn warnings(older_lines: [Text], newer_lines: [Text]) -> (Bool, Bool) {
+  (older, newer, now) = (logged(older_lines), logged(newer_lines), at("08:00"))
   expect try_removing(older, newer, now)
   (report_of(older + newer, now).is_card_overdue, report_of(newer, now).is_card_overdue)
 }
@@ -74,11 +75,10 @@ test "a removal can put off the warning of an overdue card" {
 }
 
 test "one that parts a card from its repeat can bring a warning on" {
-  start = at("07:00")
-  newer: List<Event> = [
-    Event { at: start + 20s, change: :empty },
-    Event { at: start + 30s, change: :pick(100) },
-    Event { at: start + 40s, change: :empty },
+  newer: List<Text> = [
+    card("07:00:20"),
+    pick("07:00:30", 100),
+    card("07:00:40"),
     refill("07:10"),
     refill("07:11"),
     pick("07:50", 50),

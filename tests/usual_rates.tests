@@ -3,24 +3,18 @@
 // them in that order with a cart of 1, and each leg is a minute.
 
 import system { FakeDisk }
-import time
 import /refill { Plan, plan_refills, plan_refills_with_late_bins }
 import /src/forecast { Rate, Slot, UsualRate }
 import /src/planner { Shortfall }
 import /src/routes { FakeFloor, Travel, route }
+import ./log_lines { at, card, pick, write_log }
 
 with Travel = FakeFloor {}, Fs, Disk, FileInfo, FileControl = FakeDisk.new()
 
 const ids: List<Text> = ["A", "B", "C"]
 const four_a_minute: UsualRate = Rate { parts: 4, per: 1m }
 
-fn at(clock: Str) -> Moment {
-  time.parse("2027-01-07T{clock}Z") else panic("that isn't a time")
-}
-
-fn card(id: Str, clock: Str) -> Text { "{at(clock)},{id},,empty\n" }
-fn pick(id: Str, clock: Str, parts: Int) -> Text { "{at(clock)},{id},{parts},pick\n" }
-fn quiet(id: Str, left: Int) -> Text { card(id, "07:00:00") + pick(id, "07:10:00", 100 - left) }
+fn quiet(id: Str, left: Int) -> Text { card("07:00:00", id) + pick("07:10:00", 100 - left, id) }
 
 // Every slot is given the same usual rate.
 fn plan_of(
@@ -28,7 +22,7 @@ fn plan_of(
   usual_rate: UsualRate? = four_a_minute,
   with_late_bins: Bool = false,
 ) -> Plan {
-  Fs.write_file("logs/line.csv", "time,slot,quantity,event\n{lines.join("")}")
+  write_log("line.csv", lines)
   slots = ids.map(id => Slot { id, bin_size: 100, unloading: 30s, usual_rate })
   if with_late_bins {
     plan_refills_with_late_bins("logs", slots, [route("Ann", 1, ids)], at("08:00:00"), 30m)
@@ -88,7 +82,7 @@ test "a quiet slot can be unsaveable, and get a late bin" {
 }
 
 test "a busy slot has the rate of its picks" {
-  plan = plan_of([pick("A", "07:35:00", 180), card("A", "07:40:00"), pick("A", "07:59:00", 60)])
+  plan = plan_of([pick("07:35:00", 180), card("07:40:00"), pick("07:59:00", 60)])
   expect outlook(plan) == (Rate { parts: 240, per: 30m }, false, at("08:05:00"))
   expect stops(plan) == [("A", at("08:01:30"), 3m + 30s)]
 }
@@ -99,7 +93,7 @@ test "an empty time at the usual rate is rounded down" {
 }
 
 test "a pick at the window's start, or of no parts, leaves a slot quiet" {
-  plan = plan_of([card("A", "07:00:00"), pick("A", "07:30:00", 60), pick("A", "07:45:00", 0)])
+  plan = plan_of([card("07:00:00"), pick("07:30:00", 60), pick("07:45:00", 0)])
   expect outlook(plan) == (four_a_minute, true, at("08:10:00"))
 }
 
@@ -115,20 +109,19 @@ test "a usual rate doesn't empty a first bin, or move the time that a slot ran o
 
 // At the rate of this pick alone, the 39 that are left would last 19.5 hours.
 test "the first pick after a stop doesn't make a slot last longer" {
-  plan = plan_of([quiet("A", 40), pick("A", "07:59:00", 1)])
+  plan = plan_of([quiet("A", 40), pick("07:59:00", 1)])
   expect outlook(plan) == (four_a_minute, true, at("08:09:45"))
 }
 
 test "picks take over once they're as fast as the usual rate" {
-  lines = [pick("A", "07:35:00", 59), card("A", "07:40:00"), pick("A", "07:45:00", 60)]
+  lines = [pick("07:35:00", 59), card("07:40:00"), pick("07:45:00", 60)]
   expect outlook(plan_of(lines)) == (four_a_minute, true, at("08:10:00"))
-  expect outlook(plan_of(lines + [pick("A", "07:36:00", 1)]))
+  expect outlook(plan_of(lines + [pick("07:36:00", 1)]))
     == (Rate { parts: 120, per: 30m }, false, at("08:10:00"))
 }
 
 test "slow picks give the rate of a slot that has both bins, or has run out" {
   slow = Rate { parts: 1, per: 30m }
-  expect outlook(plan_of([pick("A", "07:59:00", 1)])) == (slow, false, none)
-  expect outlook(plan_of([quiet("A", 1), pick("A", "07:59:00", 1)]))
-    == (slow, false, at("07:59:00"))
+  expect outlook(plan_of([pick("07:59:00", 1)])) == (slow, false, none)
+  expect outlook(plan_of([quiet("A", 1), pick("07:59:00", 1)])) == (slow, false, at("07:59:00"))
 }
