@@ -1,4 +1,4 @@
-import ./forecast { Rate, Slot, Stock }
+import ./forecast { fake_forecast }
 import ./routes { FakeFloor, Route, Travel, route, time_routes }
 
 // Every leg takes a minute, and so does unloading.
@@ -6,17 +6,11 @@ with Travel = FakeFloor {}
 
 const now = Moment.epoch()
 
-fn forecast_for(id: Str, stock: Stock, lasts: Duration?) -> Forecast {
-  Forecast {
-    slot: Slot { id, bin_size: 10, unloading: 1m },
-    stock,
-    rate: Rate { parts: 1, per: 1h },
-    is_usual_rate: false,
-    empty_at: lasts.map(time => now + time),
-  }
+fn unloaded_in(unloading: Duration, id: Str, lasts: Duration?) -> Forecast {
+  fake_forecast(id, unloading, :second_bin(1), lasts.map(time => now + time))
 }
 
-fn due(id: Str, lasts: Duration?) -> Forecast { forecast_for(id, :second_bin(1), lasts) }
+fn due(id: Str, lasts: Duration?) -> Forecast { unloaded_in(1m, id, lasts) }
 
 // A line for each loop, with its times in minutes, and then one for each unsaveable slot.
 fn outline(forecasts: [Forecast], runners: [Route]) -> List<Text> {
@@ -35,13 +29,13 @@ fn outline(forecasts: [Forecast], runners: [Route]) -> List<Text> {
 }
 
 test "only slots whose first bin is empty are served, in the route's order" {
-  forecasts = [due("C", 9m), forecast_for("B", :two_bins, none), due("A", 30m)]
+  forecasts = [due("C", 9m), fake_forecast("B", 1m, :two_bins, none), due("A", 30m)]
   expect outline(forecasts, [route("Ann", 5, ["A", "B", "C"])]) == ["Ann 0: A@2 C@5"]
 }
 
 test "with nothing to do, nobody leaves" {
   expect outline([], []).is_empty()
-  expect outline([forecast_for("A", :two_bins, none)], [route("Ann", 5, ["A"])]).is_empty()
+  expect outline([fake_forecast("A", 1m, :two_bins, none)], [route("Ann", 5, ["A"])]).is_empty()
 }
 
 test "what doesn't fit on the cart waits for the next loop, and an idle slot comes last" {
@@ -73,13 +67,9 @@ test "a slot that two runners pass makes room for one that only one of them does
 }
 
 test "a slot that's slow to unload waits a loop, if that saves one further along" {
-  heavy = Forecast { ..due("heavy", 16m), slot: Slot { id: "heavy", bin_size: 1, unloading: 10m } }
+  heavy = unloaded_in(10m, "heavy", 16m)
   expect outline([heavy, due("light", 9m)], [route("Ann", 2, ["heavy", "light"])])
     == ["Ann 0: light@3", "Ann 4: heavy@15"]
-}
-
-fn unloaded_in(unloading: Duration, id: Str, lasts: Duration) -> Forecast {
-  Forecast { ..due(id, lasts), slot: Slot { id, bin_size: 1, unloading } }
 }
 
 test "a slot that was given up on is served, if a later move makes room for it" {
@@ -133,7 +123,7 @@ test "a shortfall counts the wait for the more urgent slots" {
 }
 
 test "a slot that has run out is short from then on, and takes no room on the cart" {
-  forecasts = [forecast_for("A", :ran_out(now - 10m), -10m), due("B", 4m)]
+  forecasts = [fake_forecast("A", 1m, :ran_out(now - 10m), now - 10m), due("B", 4m)]
   expect outline(forecasts, [route("Ann", 1, ["A", "B"])]) == ["Ann 0: B@3", "A minutes(12)"]
 }
 

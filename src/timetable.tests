@@ -1,4 +1,4 @@
-import ./forecast { Rate, Slot }
+import ./forecast { fake_forecast }
 import ./routes { Waypoint, route }
 import ./trip { Job, no_deadline }
 
@@ -18,23 +18,13 @@ const job_a = Job { slot_index: 2, position: 0, walk: 10, unloading: 1, deadline
 const job_b = Job { slot_index: 1, position: 1, walk: 20, unloading: 4, deadline: 1135 }
 const job_c = Job { slot_index: 0, position: 2, walk: 30, unloading: 2, deadline: no_deadline }
 
-fn forecast_for(id: Str, unloading: Duration, empty_at: Moment?) -> Forecast {
-  Forecast {
-    slot: Slot { id, bin_size: 1, unloading },
-    stock: :second_bin(1),
-    rate: Rate { parts: 1, per: 1h },
-    is_usual_rate: false,
-    empty_at,
-  }
-}
-
 fn loops_for(trips: [List<Job>], b_empty_at: Int) -> List<Loop> {
   var schedule = Schedule(course)
   for index, jobs in trips { schedule.put(index, Trip(jobs)) }
   forecasts = [
-    forecast_for("C", 2us, none),
-    forecast_for("B", 4us, moment(b_empty_at)),
-    forecast_for("A", 1us, moment(2000)),
+    fake_forecast("C", 2us, :second_bin(1), none),
+    fake_forecast("B", 4us, :second_bin(1), moment(b_empty_at)),
+    fake_forecast("A", 1us, :second_bin(1), moment(2000)),
   ]
 
   Timetable(schedule, forecasts).loops

@@ -3,24 +3,9 @@
 // bins from the planner, and calls none of the library's other code.
 
 import random
-import /src/forecast { Forecast, Rate, Slot }
 import /src/planner { Unsaveable, assign, assign_with_late_bins }
-import /src/routes { Course, Place, Route, Travel, time_routes }
 import /src/timetable { LateBin, Loop, Stop, Timetable }
-
-const now = Moment.epoch()
-
-// A rack's id is its index, and so is a runner's. `reach` is the walk to it on any route.
-data Rack { empty_bins: Int, lasts: Int?, unloading: Int, reach: Int }
-data Runner { cart_bins: Int, free_at: Int, loading: Int, path: List<Size> }
-data Market { racks: List<Rack>, runners: List<Runner>, walk_home: Int }
-
-Market is Travel {
-  fn time(self, _runner: Str, _from: Place, to: Place) -> Duration {
-    :slot(id) = to else return 1m * @walk_home
-    1m * @racks[id.to_int() else panic("an id is an index")].reach
-  }
-}
+import ./markets { Market, Rack, Runner, moment }
 
 // The numbers are small and often zero, so that there are many ties. A few racks are slow to
 // unload, and a route may pass a rack more than once.
@@ -41,43 +26,13 @@ fn random_market(seed: Int) -> Market {
   })
 
   runners = List.filled_by(1 + rng.below(3), _ => {
-    var path: List<Size> = List.filled_by(size, rack => Size(rack)).filter(_ => rng.below(4) > 0)
+    var path = List.filled_by(size, rack => Int(rack)).filter(_ => rng.below(4) > 0)
     for _ in 0..rng.below(4) { path.push(rng.below(size)) }
     rng.shuffle(edit path)
     Runner { cart_bins: 1 + rng.below(4), free_at: rng.below(6) - 2, loading: rng.below(2), path }
   })
 
   Market { racks, runners, walk_home: rng.below(3) }
-}
-
-fn moment(minutes: Int) -> Moment { now + 1m * minutes }
-
-fn Market.forecasts(self) -> List<Forecast> {
-  List.filled_by(@racks.size, index => Forecast {
-    slot: Slot { id: "{index}", bin_size: 1, unloading: 1m * @racks[index].unloading },
-    stock: match (@racks[index].empty_bins, @racks[index].lasts) {
-      (0, _) => :two_bins
-      (2, some(lasts)) => :ran_out(moment(lasts))
-      else => :second_bin(1)
-    },
-    rate: Rate { parts: 1, per: 1h },
-    is_usual_rate: false,
-    empty_at: @racks[index].lasts.map(lasts => moment(lasts)),
-  })
-}
-
-fn Market.courses(self) -> List<Course> {
-  laps = List.filled_by(@runners.size, index => Route {
-    runner: "{index}",
-    cart_bins: u32(@runners[index].cart_bins),
-    at_dock: moment(@runners[index].free_at),
-    loading: 1m * @runners[index].loading,
-    slots: @runners[index].path.map(rack => "{rack}"),
-  })
-
-  with Travel = self {
-    time_routes(laps, @forecasts().map(forecast => forecast.slot), now)
-  }
 }
 
 // `turn` numbers the late bins as they're placed. A stop has none.
@@ -95,7 +50,7 @@ fn Market.walk(self, runner: Runner, loads: Loads) -> List<Walked> {
     departs = clock
     var unloaded = List<(Bin, Int)>()
     for position, rack in runner.path {
-      clock += @racks[rack].reach
+      clock += @racks[rack].reach * runner.slowness
       for bin in load {
         if bin.position != position { continue }
         clock += @racks[rack].unloading
@@ -103,16 +58,11 @@ fn Market.walk(self, runner: Runner, loads: Loads) -> List<Walked> {
       }
     }
 
-    clock += @walk_home
+    clock += @walk_home * runner.slowness
     walked.push(Walked { departs, unloaded, returns: clock })
   }
 
   walked
-}
-
-fn Market.is_in_time(self, rack: Size, at: Int) -> Bool {
-  lasts = @racks[rack].lasts else return true
-  at < lasts
 }
 
 fn Market.is_allowed(self, runner: Runner, loads: Loads) -> Bool {

@@ -2,34 +2,15 @@
 // The model is written from SPEC.md, and calls none of the library's code.
 
 import random
-import /src/forecast { Forecast, Rate, Slot }
 import /src/planner { Shortfall, Unsaveable, assign }
-import /src/routes { Place, Route, Travel, time_routes }
 import /src/timetable { Timetable }
-
-const now = Moment.epoch()
-
-// A slot's id is its index. `reach` is the walk to it from the place before it on any route.
-data Rack { is_due: Bool, lasts: Int?, unloading: Int, reach: Int }
-
-// A runner's id is their index too. `slowness` multiplies each of their walks.
-data Runner { cart_bins: Int, free_at: Int, loading: Int, path: List<Int>, slowness: Int = 1 }
-data Market { racks: List<Rack>, runners: List<Runner>, walk_home: Int }
-
-fn index_of(id: Str) -> Int { id.to_int() else panic("an id is an index") }
-
-Market is Travel {
-  fn time(self, runner: Str, _from: Place, to: Place) -> Duration {
-    walk = if to is :slot(id) { @racks[index_of(id)].reach } else { @walk_home }
-    1m * walk * @runners[index_of(runner)].slowness
-  }
-}
+import ./markets { Market, Rack, Runner, moment }
 
 // The numbers are small, so that there are many ties and near misses.
 fn random_market(seed: Int, size: Int) -> Market {
   var rng = random.new(seed)
   racks = List.filled_by(size, _ => Rack {
-    is_due: rng.below(8) > 0,
+    empty_bins: if rng.below(8) > 0 { 1 } else { 0 },
     lasts: if rng.below(8) == 0 { none } else { rng.below(6 * size) - 1 },
     unloading: rng.below(4),
     reach: rng.below(3),
@@ -50,7 +31,7 @@ fn uneven_market(seed: Int, size: Int) -> Market {
   var rng = random.new(seed)
   (longest_life, heaviest, farthest) = (size * (1 + rng.below(10)), rng.below(20), rng.below(3))
   racks = List.filled_by(size, _ => Rack {
-    is_due: true,
+    empty_bins: 1,
     lasts: rng.below(longest_life),
     unloading: rng.below(2 + if rng.below(3) == 0 { heaviest } else { 0 }),
     reach: rng.below(1 + farthest),
@@ -85,27 +66,7 @@ fn each_market(check: fn(Int, Market)) {
   }
 }
 
-fn Market.plan(self) -> (List<Timetable>, List<Unsaveable>) {
-  forecasts = List.filled_by(@racks.size, index => Forecast {
-    slot: Slot { id: "{index}", bin_size: 1, unloading: 1m * @racks[index].unloading },
-    stock: if @racks[index].is_due { :second_bin(1) } else { :two_bins },
-    rate: Rate { parts: 1, per: 1h },
-    is_usual_rate: false,
-    empty_at: @racks[index].lasts.map(minutes => now + 1m * minutes),
-  })
-
-  laps = List.filled_by(@runners.size, index => Route {
-    runner: "{index}",
-    cart_bins: u32(@runners[index].cart_bins),
-    at_dock: now + 1m * @runners[index].free_at,
-    loading: 1m * @runners[index].loading,
-    slots: @runners[index].path.map(rack => "{rack}"),
-  })
-
-  with Travel = self {
-    assign(forecasts, time_routes(laps, forecasts.map(forecast => forecast.slot), now))
-  }
-}
+fn Market.plan(self) -> (List<Timetable>, List<Unsaveable>) { assign(@forecasts(), @courses()) }
 
 // Each runner's loops, as the racks that each serves.
 type Loads = List<List<List<Int>>>
@@ -137,11 +98,6 @@ fn Market.works(self, runner: Runner, loads: [List<Int>]) -> Bool {
     and @walk(runner, loads).all(lap => lap.stops.all(((rack, at)) => @is_in_time(rack, at)))
 }
 
-fn Market.is_in_time(self, rack: Int, at: Int) -> Bool {
-  lasts = @racks[rack].lasts else return true
-  at < lasts
-}
-
 // Every working way to add a rack to a loop, or to give it a loop of its own before or after any.
 fn Market.ways_to_add(self, loads: Loads, rack: Int) -> List<Loads> {
   var ways = List<Loads>()
@@ -165,7 +121,7 @@ fn Market.ways_to_add(self, loads: Loads, rack: Int) -> List<Loads> {
 fn Market.most_saved(self, loads: Loads, rack: Int) -> Int {
   if rack == @racks.size { return 0 }
   var most = @most_saved(loads, rack + 1)
-  if not @racks[rack].is_due { return most }
+  if @racks[rack].empty_bins == 0 { return most }
   for way in @ways_to_add(loads, rack) {
     if most == @racks.size - rack { break }
     most = max(most, 1 + @most_saved(way, rack + 1))
@@ -183,11 +139,10 @@ fn check_times(market: Market, runner: Runner, timetable: Timetable, loads: [Lis
   for index, walked in market.walk(runner, loads) {
     lap = timetable.loops[index]
     expect not lap.stops.is_empty()
-    expect (lap.departs_at, lap.returns_at)
-      == (now + 1m * walked.departs, now + 1m * walked.returns)
+    expect (lap.departs_at, lap.returns_at) == (moment(walked.departs), moment(walked.returns))
     expect lap.stops.map(stop => (stop.slot, stop.restocked_at, stop.margin))
       == walked.stops.map(((rack, at)) => {
-        ("{rack}", now + 1m * at, market.racks[rack].lasts.map(lasts => 1m * (lasts - at)))
+        ("{rack}", moment(at), market.racks[rack].lasts.map(lasts => 1m * (lasts - at)))
       })
   }
 }
@@ -200,7 +155,7 @@ test "a plan can be walked as it's written, and accounts for each slot" {
 
     listed = loads.join([]).join([]) + unsaveable.map(lost => Int(lost.slot_index))
     for index, rack in market.racks {
-      expect listed.count(other => other == index) == if rack.is_due { 1 } else { 0 }
+      expect listed.count(other => other == index) == if rack.empty_bins > 0 { 1 } else { 0 }
     }
   })
 }
@@ -260,7 +215,7 @@ fn Market.urgency(self, rack: Int) -> (Int, Int) {
 fn Market.soonest_delivery(self, rack: Int, finished: Loads) -> Int? {
   var ahead = copy self
   for index, edit other in ahead.racks {
-    if @urgency(index) >= @urgency(rack) { other.is_due = false }
+    if @urgency(index) >= @urgency(rack) { other.empty_bins = 0 }
   }
 
   ahead.racks[rack].lasts = none
@@ -319,7 +274,7 @@ test "few plans give up on more slots than the best possible plan" {
 fn saveable_market(seed: Int, size: Int, runner_count: Int) -> Market {
   var rng = random.new(seed)
   racks = List.filled_by(size, _ => Rack {
-    is_due: true,
+    empty_bins: 1,
     lasts: none,
     unloading: 1 + rng.below(3),
     reach: 1,
@@ -346,7 +301,7 @@ fn saveable_market(seed: Int, size: Int, runner_count: Int) -> Market {
   market
 }
 
-// These are measurements too, and README.md and NOTES.md quote them.
+// These are measurements too, and README.md quotes them.
 test "a busy market that could all be saved loses no more slots than it used to" {
   (size, runner_count, most_markets, most_slots) =
     each((30, 1, 0, 0), (30, 3, 16, 19), (100, 5, 79, 115))
