@@ -96,7 +96,12 @@ test "one more pick never makes a slot last longer" (steps: [(u8, Change)], at: 
     and after <= before
 }
 
-test "nor does it with a usual rate" (steps: [(u8, u8)], at: u8, parts: u8, usual: u8) {
+test "one more pick never makes a slot with a usual rate last longer" (
+  steps: [(u8, u8)],
+  at: u8,
+  parts: u8,
+  usual: u8,
+) {
   // The picks are small, so that the slot is often on its second bin, and slower than usual.
   picks = steps.map(((time, picked)) => (Int(time % 64), Change.pick(picked % 16)))
   events = picks + [(each(0, 45), Change.empty)]
@@ -106,7 +111,7 @@ test "nor does it with a usual rate" (steps: [(u8, u8)], at: u8, parts: u8, usua
     and after <= before
 }
 
-test "nor does one more pick anywhere in any short history" {
+test "one more pick anywhere in any short history never makes a slot last longer" {
   changes: List<Change> = [:empty, :refill, :pick(50), :pick(100)]
   for number in 0..changes.size.pow(7) {
     // Each of the number's digits chooses an event, and they're two minutes apart.

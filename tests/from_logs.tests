@@ -247,7 +247,9 @@ test "the plan is the one that the lines of the logs call for" {
 }
 
 // `stet test --for` keeps this one looking at new shifts.
-test "so is the plan for a shift with any other seed" (seed: Int) { check_shift(seed) }
+test "the plan is the one that the lines of the logs call for, with any seed" (seed: Int) {
+  check_shift(seed)
+}
 
 fn check_moves(seed: Int) {
   shift = random_shift(seed)
@@ -261,4 +263,6 @@ test "moving lines within and between the logs never changes the plan" {
   for seed in 0..300 { check_moves(seed) }
 }
 
-test "nor does it in a shift with any other seed" (seed: Int) { check_moves(seed) }
+test "moving lines within and between the logs never changes the plan, with any seed" (seed: Int) {
+  check_moves(seed)
+}

@@ -182,7 +182,7 @@ test "late bins go where the rules say" {
 }
 
 // `stet test --for` keeps this one looking at new markets.
-test "so they do in a market with any other seed" (seed: Int) { check_market(seed) }
+test "late bins go where the rules say, with any seed" (seed: Int) { check_market(seed) }
 
 // In these markets a late bin is in time after all. They came from a search of four million.
 const rare_seeds = [347_365, 669_041, 1_016_096, 1_538_023, 2_022_565, 2_705_911, 2_798_927]

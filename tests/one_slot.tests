@@ -187,7 +187,7 @@ test "a log that's rotated to a name with a number or a date is read" {
   expect outcome() == ten_left
 }
 
-test "one that's compressed, a backup or hidden isn't" {
+test "a log that's compressed, a backup or hidden isn't read" {
   name = each("line.csv.1.gz", "line.csv.bak", "line.csv.", ".line.csv.1")
   write_log(name, [card("07:40:00")])
   write_log("line.csv", [pick("07:50:00", 90)])
@@ -229,7 +229,7 @@ test "a pick that spans two bins all counts against the first, unless its rest f
   expect outcome() == saved(20, "08:03:20", 1m + 50s)
 }
 
-test "so the slot can run out unseen, and one refill then seems to give it both bins" {
+test "after a pick that spans two bins, a slot can run out unseen, and one refill seems to fill it" {
   write_log("a.csv", [pick("07:35:00", 90), pick("07:45:00", 90), card("07:45:00")])
   write_log("b.csv", [pick("07:50:00", 20)])
   expect outcome().stock == :second_bin(80)

@@ -146,4 +146,8 @@ test "a report has the stock that's really on the shelf, and warns of just the m
 }
 
 // `stet test --for` keeps this one looking at new steps.
-test "so does one after any other steps" (steps: List<(Pause, Step)>) { check_steps(steps) }
+test "a report has the real stock and warns of just the missed cards, after any steps" (
+  steps: List<(Pause, Step)>,
+) {
+  check_steps(steps)
+}

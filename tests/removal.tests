@@ -74,7 +74,7 @@ test "a removal can put off the warning of an overdue card" {
   expect warnings([pick("07:00", 80)], [pick("07:50", 21)]) == (true, false)
 }
 
-test "one that parts a card from its repeat can bring a warning on" {
+test "a removal that parts a card from its repeat can bring on the warning of an overdue card" {
   newer: List<Text> = [
     card("07:00:20"),
     pick("07:00:30", 100),
@@ -123,4 +123,6 @@ test "a removal that's allowed never changes a forecast, then or later" {
 }
 
 // `stet test --for` keeps this one looking at new events.
-test "nor does it with any other seed" (seed: Int) { _ = check_removals(seed) }
+test "a removal that's allowed never changes a forecast, with any seed" (seed: Int) {
+  _ = check_removals(seed)
+}
