@@ -1,6 +1,6 @@
 // Compares `plan_refills` with a slow model that begins from the lines of the logs, and goes
-// through them a tick at a time. The model is written from SPEC.md and NOTES.md, and calls none
-// of the library's code.
+// through them a tick at a time. The model is written from SPEC.md, README.md and NOTES.md, and
+// calls none of the library's code.
 
 import random
 import system { FakeDisk }

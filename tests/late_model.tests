@@ -1,5 +1,5 @@
 // Compares the late bins with a slow model, which tries every way and walks each loop a step at a
-// time, in whole minutes. It's written from the rules in NOTES.md. It takes the plan without late
+// time, in whole minutes. It's written from README.md and NOTES.md. It takes the plan without late
 // bins from the planner, and calls none of the library's other code.
 
 import random
