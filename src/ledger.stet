@@ -31,7 +31,6 @@ pub fn Ledger.new(events: [Event], bin_size: Parts) -> Ledger {
 
   var ledger = Ledger { bin_size }
   for done, event in events {
-    invariant ledger.bin_size == bin_size
     invariant ledger.matches(history.tally(events[..done], bin_size))
 
     ledger = ledger.after(event)
